@@ -1,0 +1,78 @@
+// Turns one probe's uneven readings into spans of time, each either measured or unknown.
+import ./units { Celsius, Minute, Minutes, Reading, Readings }
+
+pub data Trip { departed: Minute, arrived: Minute } where departed < arrived
+
+pub fn Trip.minutes(self) -> Minutes { @arrived - @departed }
+
+// Readings from before the departure or after the arrival say nothing about the load.
+pub fn Trip.includes(self, reading: Reading) -> Bool { @departed <= reading.at <= @arrived }
+
+// The minutes from `from` up to but not including `to`. They're unknown if there's no temperature.
+pub data Span { from: Minute, to: Minute, celsius: Celsius? } where from < to
+
+pub fn Span.minutes(self) -> Minutes { @to - @from }
+
+// The spans follow each other from `from` to `to`, with no hole and no overlap.
+pub spec fn cover(spans: [Span], from: Int, to: Int) -> Bool {
+  if spans.size == 0 { return from == to }
+  spans[0].from == from
+    and spans[spans.size - 1].to == to
+    and every index in 1..spans.size { spans[index - 1].to == spans[index].from }
+}
+
+// Something was read in the `allowed_gap` minutes that follow `minute`.
+pub spec fn is_heard_after(readings: [Reading], minute: Int, allowed_gap: Int) -> Bool {
+  any reading in readings { minute < reading.at <= minute + allowed_gap }
+}
+
+pub fn spans_of(readings: Readings, trip: Trip, allowed_gap: Minutes) -> List<Span> {
+  // Every minute of the trip is in exactly one span.
+  claim cover(result, trip.departed, trip.arrived)
+  claim result.sum(span => span.to - span.from) == trip.arrived - trip.departed
+
+  // If every minute counts as measured, the probe was never silent for longer than is allowed.
+  claim if result.all(span => span.celsius is not none) {
+    every minute in trip.departed..trip.arrived - allowed_gap {
+      is_heard_after(readings, minute, allowed_gap)
+    }
+  }
+
+  var spans = List<Span>(), last = Mark { at: trip.departed, celsius: none }
+  for reading in readings {
+    invariant if spans.all(span => span.celsius is not none) {
+      every minute in trip.departed..last.at { is_heard_after(readings, minute, allowed_gap) }
+    }
+
+    if not trip.includes(reading) { continue }
+    next = Mark { at: reading.at, celsius: reading.celsius }
+    spans.append(spans_between(last, next, allowed_gap))
+    last = next
+  }
+
+  spans.append(spans_between(last, Mark { at: trip.arrived, celsius: none }, allowed_gap))
+  spans
+}
+
+// A reading, or else one of the trip's ends, which has no temperature.
+data Mark { at: Minute, celsius: Celsius? }
+
+// Each minute takes the nearer reading, and a tie goes to the earlier one. A silence is one span,
+// and all of it is unknown.
+fn spans_between(first: Mark, second: Mark, allowed_gap: Minutes) -> List<Span> {
+  require first.at <= second.at
+
+  (from, to) = (first.at, second.at)
+  if from == to { return [] }
+  if to - from > allowed_gap { return [Span { from, to, celsius: none }] }
+
+  middle = from + (to - from).ceil_div(2)
+  if first.celsius is none or second.celsius is none or middle == to {
+    return [Span { from, to, celsius: first.celsius else second.celsius }]
+  }
+
+  [
+    Span { from, to: middle, celsius: first.celsius },
+    Span { from: middle, to, celsius: second.celsius },
+  ]
+}

@@ -1,0 +1,35 @@
+// The trip runs from minute 100 to minute 160, and the allowed gap is 30 minutes.
+fn spans_for(readings: [(Minute, Celsius)]) -> List<(Int, Int, Celsius?)> {
+  trip = Trip { departed: 100, arrived: 160 }
+  spans = spans_of(readings.map(((at, celsius)) => Reading { at, celsius }), trip, 30)
+  spans.map(span => (Int(span.from), Int(span.to), span.celsius))
+}
+
+test "each minute takes the nearer reading, however unevenly they come" {
+  expect spans_for([(100, 1), (130, 2), (131, 3), (136, 4), (160, 5)]) == [
+    (100, 115, 1),
+    (115, 130, 2),
+    (130, 131, 2),
+    (131, 134, 3),
+    (134, 136, 4),
+    (136, 148, 4),
+    (148, 160, 5),
+  ]
+}
+
+test "a gap of just the allowed length is measured, and one minute more is all unknown" {
+  expect spans_for([(130, 2)]) == [(100, 130, 2), (130, 160, 2)]
+  expect spans_for([(131, 2)]) == [(100, 131, none), (131, 160, 2)]
+  expect spans_for([(129, 2)]) == [(100, 129, 2), (129, 160, none)]
+  expect spans_for([(110, 1), (141, 2)]) == [(100, 110, 1), (110, 141, none), (141, 160, 2)]
+}
+
+test "readings outside the trip are left out" {
+  expect spans_for([(99, 20), (130, 2), (161, 20)]) == spans_for([(130, 2)])
+  expect spans_for([(99, 20), (161, 20)]) == [(100, 160, none)]
+}
+
+test "a probe with no readings is unknown, even on a trip that's shorter than the gap" {
+  expect spans_of([], Trip { departed: 0, arrived: 5 }, 30)
+    == [Span { from: 0, to: 5, celsius: none }]
+}
