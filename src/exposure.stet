@@ -1,0 +1,89 @@
+// Adds up what the produce around one probe went through.
+import ./aging { Life, Rate }
+import ./product { Product }
+import ./timeline { Span, Trip, is_heard_after, spans_of }
+import ./units { Celsius, Minutes, Readings }
+
+pub data Exposure {
+  lost: Life,  // Unknown minutes add nothing, so with any of those, the true loss is higher.
+  measured: Minutes,
+  unknown: Minutes,
+  warm: Minutes,    // These are among the measured minutes,
+  frozen: Minutes,  // and so are these.
+  longest_silence: Minutes,
+  coldest: Celsius?,
+  warmest: Celsius?,
+}
+
+pub fn exposure_of(readings: Readings, trip: Trip, product: Product) -> Exposure {
+  // Every minute is either measured or unknown.
+  claim result.measured + result.unknown == trip.arrived - trip.departed
+
+  // Nothing that comes later, however cold, gives back what was lost by some point in the trip.
+  spec timeline = spans_of(readings, trip, product.allowed_gap)
+  claim every count in 0..=timeline.size {
+    total_loss(timeline[..count], product.aging) <= result.lost.units
+  }
+
+  claim result.lost.units == total_loss(timeline, product.aging)
+
+  // A silence that's longer than allowed always leaves unknown minutes.
+  claim if result.unknown == 0 {
+    every minute in trip.departed..trip.arrived - product.allowed_gap {
+      is_heard_after(readings, minute, product.allowed_gap)
+    }
+  }
+
+  // No reading is overlooked, not even one that stands for no minutes, between two silences.
+  claim every reading in readings {
+    if trip.departed <= reading.at <= trip.arrived {
+      result.coldest is some(coldest)
+        and result.warmest is some(warmest)
+        and coldest <= reading.celsius <= warmest
+    }
+  }
+
+  spans = spans_of(readings, trip, product.allowed_gap)
+  temperatures = readings.filter(reading => trip.includes(reading)).map(reading => reading.celsius)
+  Exposure {
+    lost: loss_over(spans, product.aging),
+    measured: minutes_where(spans, span => span.celsius is not none),
+    unknown: minutes_where(spans, span => span.celsius is none),
+    warm: minutes_where(spans, span => span.celsius is some(read) and product.is_warm(read)),
+    frozen: minutes_where(spans, span => span.celsius is some(read) and product.is_frozen(read)),
+    longest_silence: longest_silence(spans),
+    coldest: temperatures.min(),
+    warmest: temperatures.max(),
+  }
+}
+
+// In thousandths of a minute.
+pub spec fn total_loss(spans: [Span], rates: aging.Table) -> Int {
+  spans.sum(span => {
+    if span.celsius is some(celsius) {
+      rates.rate_at(celsius).units * (span.to - span.from)
+    } else {
+      0
+    }
+  })
+}
+
+fn loss_over(spans: [Span], rates: aging.Table) -> Life {
+  claim result.units == total_loss(spans, rates)
+  claim every count in 0..=spans.size { total_loss(spans[..count], rates) <= result.units }
+
+  var lost: Life = 0
+  for span in spans {
+    if span.celsius is some(celsius) { lost += rates.rate_at(celsius) * span.minutes() }
+  }
+
+  lost
+}
+
+fn minutes_where(spans: [Span], counts: fn(Span) -> Bool) -> Minutes {
+  spans.sum(span => if counts(span) { Int(span.minutes()) } else { 0 })
+}
+
+fn longest_silence(spans: [Span]) -> Minutes {
+  spans.filter(span => span.celsius is none).map(span => span.minutes()).max() else 0
+}

@@ -1,0 +1,52 @@
+import ./fixtures { berries, every_half_hour, readings_at, two_hours }
+import ./units { Degrees, Reading }
+
+fn exposure_for(readings: Readings) -> Exposure { exposure_of(readings, two_hours, berries()) }
+
+test "a warm half hour costs more than the rest of the trip" {
+  exposure = exposure_for(every_half_hour([0, 0, 20, 0, 0]))
+  expect exposure.lost == Life(90 * 1 + 30 * 9)
+  expect exposure.measured == 120 and exposure.warm == 30 and exposure.warmest == 20
+}
+
+test "reading more often doesn't change the loss" {
+  burst = readings_at([(0, 10), (1, 10), (2, 10), (3, 10), (30, 10), (60, 10), (90, 10)])
+  expect exposure_for(burst).lost == 360
+  expect exposure_for(every_half_hour([10, 10, 10, 10, 10])).lost == 360
+}
+
+test "frozen minutes are counted apart, and still age" {
+  exposure = exposure_for(every_half_hour([0, -0.9, -1, -30, 0]))
+  expect exposure.frozen == 60 and exposure.coldest == -30 and exposure.lost == 120
+}
+
+test "silent minutes are unknown, and no loss is guessed for them" {
+  exposure = exposure_for(readings_at([(0, 10), (10, 10), (50, -5), (120, 10)]))
+  expect exposure.measured == 10 and exposure.unknown == 110 and exposure.lost == 30
+  expect exposure.longest_silence == 70
+  expect exposure.frozen == 0 and exposure.coldest == -5
+}
+
+test "the longest trip at the highest rate doesn't overflow" {
+  product = Product {
+    ..berries(),
+    allowed_gap: 0xffff_ffff,
+    aging: aging.Table([aging.Row { celsius: 0, rate: 1_000_000 }]),
+  }
+
+  trip = Trip { departed: 0, arrived: 0xffff_ffff }
+  expect exposure_of(readings_at([(0, 0)]), trip, product).lost == 4_294_967_295_000_000
+}
+
+type Wait = Int where 1 <= it <= 40
+
+test "a trip never ends with less lost than at any reading on the way" (steps: List<(Wait, i8)>) {
+  var readings = List<Reading>(), now = 0, lost_so_far: Life = 0
+  for (wait, half_degrees) in steps {
+    now += wait
+    readings.push(Reading { at: now, celsius: Degrees.units(Int(half_degrees) * 5) })
+    lost = exposure_of(readings, Trip { departed: 0, arrived: now }, berries()).lost
+    expect lost >= lost_so_far
+    lost_so_far = lost
+  }
+}

@@ -1,0 +1,36 @@
+// What several modules' tests share.
+import ./aging { Row }
+import ./product { Product }
+import ./timeline { Trip }
+import ./units { Celsius, Minute, Reading, Readings }
+
+// They age at a rate of 1 at 0 degrees, 3 at 10 and 9 at 20, and may lose five hours.
+pub fn berries() -> Product {
+  Product {
+    name: "berries",
+    range_low: 0,
+    range_high: 4,
+    freezes_at: -1,
+    allowed_loss: 300,
+    allowed_gap: 30,
+    aging: aging.Table([
+      Row { celsius: 0, rate: 1 },
+      Row { celsius: 10, rate: 3 },
+      Row { celsius: 20, rate: 9 },
+    ]),
+  }
+}
+
+pub const two_hours = Trip { departed: 0, arrived: 120 }
+
+pub fn readings_at(pairs: [(Minute, Celsius)]) -> Readings {
+  pairs.map(((at, celsius)) => Reading { at, celsius })
+}
+
+// The first is at minute 0.
+pub fn every_half_hour(temperatures: [Celsius]) -> Readings {
+  List.filled_by(temperatures.size, index => Reading {
+    at: index * 30,
+    celsius: temperatures[index],
+  })
+}

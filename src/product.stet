@@ -1,0 +1,17 @@
+// What the fleet asks of a load of one product.
+import ./aging { Life }
+import ./units { Celsius, Minutes }
+
+pub data Product {
+  name: Text,
+  range_low: Celsius,   // The old verdict accepts a mean in this range.
+  range_high: Celsius,  // Anything above it is warm.
+  freezes_at: Celsius,
+  allowed_loss: Life,
+  allowed_gap: Minutes,
+  aging: aging.Table,
+}
+
+pub fn Product.is_warm(self, celsius: Celsius) -> Bool { celsius > @range_high }
+
+pub fn Product.is_frozen(self, celsius: Celsius) -> Bool { celsius <= @freezes_at }
