@@ -1,5 +1,6 @@
 // Adds up what the produce around one probe went through.
 import ./aging { Life, Rate }
+import ./loss { Stretch, costliest_stretch, loss_over, total_loss }
 import ./product { Product }
 import ./timeline { Span, Trip, is_heard_after, spans_of }
 import ./units { Celsius, Minutes, Readings }
@@ -13,6 +14,7 @@ pub data Exposure {
   longest_silence: Minutes,
   coldest: Celsius?,
   warmest: Celsius?,
+  costliest: Stretch?,  // There's none if nothing was measured.
 }
 
 pub fn exposure_of(readings: Readings, trip: Trip, product: Product) -> Exposure {
@@ -45,39 +47,30 @@ pub fn exposure_of(readings: Readings, trip: Trip, product: Product) -> Exposure
 
   spans = spans_of(readings, trip, product.allowed_gap)
   temperatures = readings.filter(reading => trip.includes(reading)).map(reading => reading.celsius)
+  lost = loss_over(spans, product.aging)
+  measured = minutes_where(spans, span => span.celsius is not none)
   Exposure {
-    lost: loss_over(spans, product.aging),
-    measured: minutes_where(spans, span => span.celsius is not none),
+    lost,
+    measured,
     unknown: minutes_where(spans, span => span.celsius is none),
     warm: minutes_where(spans, span => span.celsius is some(read) and product.is_warm(read)),
     frozen: minutes_where(spans, span => span.celsius is some(read) and product.is_frozen(read)),
     longest_silence: longest_silence(spans),
     coldest: temperatures.min(),
     warmest: temperatures.max(),
-  }
-}
-
-// In thousandths of a minute.
-pub spec fn total_loss(spans: [Span], rates: aging.Table) -> Int {
-  spans.sum(span => {
-    if span.celsius is some(celsius) {
-      rates.rate_at(celsius).units * (span.to - span.from)
+    costliest: if measured == 0 {
+      none
     } else {
-      0
-    }
-  })
+      costliest_stretch(spans, product.aging, average_rate(lost, measured))
+    },
+  }
 }
 
-fn loss_over(spans: [Span], rates: aging.Table) -> Life {
-  claim result.units == total_loss(spans, rates)
-  claim every count in 0..=spans.size { total_loss(spans[..count], rates) <= result.units }
+// It's rounded up, so that a short bump still stands out from a long, steady trip.
+fn average_rate(lost: Life, measured: Minutes) -> Rate {
+  require measured > 0
 
-  var lost: Life = 0
-  for span in spans {
-    if span.celsius is some(celsius) { lost += rates.rate_at(celsius) * span.minutes() }
-  }
-
-  lost
+  Life.units(lost.units.ceil_div(measured))
 }
 
 fn minutes_where(spans: [Span], counts: fn(Span) -> Bool) -> Minutes {

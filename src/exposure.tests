@@ -50,3 +50,34 @@ test "a trip never ends with less lost than at any reading on the way" (steps: L
     lost_so_far = lost
   }
 }
+
+fn costliest_of(temperatures: [Celsius]) -> Stretch? {
+  trip = Trip { departed: 0, arrived: (temperatures.size - 1) * 30 }
+  exposure_of(every_half_hour(temperatures), trip, berries()).costliest
+}
+
+test "the costliest stretch is the warm spell, and not the long cold part" {
+  expect costliest_of([0, 0, 0, 0, 0, 0, 20, 0, 0, 0, 0, 0, 0])
+    == Stretch { from: 165, to: 195, lost: 270, warmest: 20 }
+}
+
+test "a long mild spell can cost more than a short hot one" {
+  expect costliest_of([0, 20, 0, 0, 0, 0, 0, 0, 15, 15, 15, 0, 0, 0, 0, 0, 0])
+    == Stretch { from: 225, to: 315, lost: 540, warmest: 15 }
+}
+
+test "a brief dip doesn't end a stretch" {
+  expect costliest_of([0, 0, 0, 20, 0, 20, 0, 0, 0])
+    == Stretch { from: 75, to: 165, lost: 570, warmest: 20 }
+}
+
+test "a steady trip is one stretch, and of two equal spells the earlier is taken" {
+  expect costliest_of([2, 2, 2]) == Stretch { from: 0, to: 60, lost: 84, warmest: 2 }
+  expect costliest_of([0, 20, 0, 0, 0, 0, 0, 0, 20, 0])?.from == 15
+}
+
+test "a stretch never crosses a silence" {
+  readings = readings_at([(0, 0), (30, 0), (40, 20), (80, 20), (90, 20), (92, 0), (120, 0)])
+  expect exposure_for(readings).costliest == Stretch { from: 80, to: 91, lost: 99, warmest: 20 }
+  expect exposure_for(readings_at([])).costliest is none
+}
