@@ -14,7 +14,8 @@ pub table Damage  | message: Str {
 // The old verdict. A dump with no readings has no mean, and isn't accepted.
 pub data MeanVerdict { mean: Celsius?, is_accepted: Bool }
 
-pub data Dump { probes: List<Readings>, mean_verdict: MeanVerdict }
+pub type Probes = List<Readings> where it.size > 0
+pub data Dump { probes: Probes, mean_verdict: MeanVerdict }
 
 pub port Logger {
   // Decodes a dump, and judges its mean against the range from `low` to `high`.

@@ -1,0 +1,114 @@
+// The new verdict on a load, which goes by each of its probes and never by their average.
+import ./exposure { Exposure, exposure_of }
+import ./logger { Dump, MeanVerdict }
+import ./loss { total_loss }
+import ./product { Product }
+import ./timeline { Trip, is_heard_after, spans_of }
+import ./units { Readings }
+
+pub type Verdict = pass | review | reject
+
+// What can be wrong at one probe.
+pub data Findings { lost_too_much: Bool, froze: Bool, was_silent: Bool, was_off_table: Bool }
+
+// Probes are numbered from 1.
+pub data Probe { number: Int, exposure: Exposure, findings: Findings }
+
+pub data Assessment { verdict: Verdict, mean_verdict: MeanVerdict, probes: List<Probe> }
+
+// What came of trying to read a load's logger.
+pub type Outcome = assessed(Assessment) | unreadable(reason: Text)
+
+pub fn Outcome.verdict(self) -> Verdict {
+  match self {
+    :assessed(assessment) => assessment.verdict
+    :unreadable(_) => :review
+  }
+}
+
+pub fn assess(dump: Dump, trip: Trip, product: Product) -> Assessment {
+  // A load is rejected exactly when some probe froze or lost more than is allowed.
+  claim (result.verdict == :reject)
+    == any readings in dump.probes { is_harmed(readings, trip, product) }
+
+  // In a load that passes, no probe was ever silent for longer than is allowed,
+  claim if result.verdict == :pass {
+    every readings in dump.probes { is_never_silent(readings, trip, product) }
+  }
+
+  // or too warm for the table to say what it lost.
+  claim if result.verdict == :pass {
+    every readings in dump.probes { is_within_table(readings, trip, product) }
+  }
+
+  probes = List.filled_by(
+    dump.probes.size,
+    index => assess_probe(index + 1, dump.probes[index], trip, product),
+  )
+  Assessment { verdict: verdict_on(probes), mean_verdict: dump.mean_verdict, probes }
+}
+
+spec fn is_harmed(readings: Readings, trip: Trip, product: Product) -> Bool {
+  total_loss(spans_of(readings, trip, product.allowed_gap), product.aging)
+      > product.allowed_loss.units
+    or any reading in readings {
+      trip.departed <= reading.at <= trip.arrived and reading.celsius <= product.freezes_at
+    }
+}
+
+spec fn is_never_silent(readings: Readings, trip: Trip, product: Product) -> Bool {
+  every minute in trip.departed..trip.arrived - product.allowed_gap {
+    is_heard_after(readings, minute, product.allowed_gap)
+  }
+}
+
+spec fn is_within_table(readings: Readings, trip: Trip, product: Product) -> Bool {
+  every reading in readings {
+    if trip.departed <= reading.at <= trip.arrived {
+      any row in product.aging.rows { reading.celsius <= row.celsius }
+    }
+  }
+}
+
+fn assess_probe(number: Int, readings: Readings, trip: Trip, product: Product) -> Probe {
+  exposure = exposure_of(readings, trip, product)
+  findings = Findings {
+    lost_too_much: exposure.lost > product.allowed_loss,
+    froze: exposure.coldest is some(coldest) and product.is_frozen(coldest),
+    was_silent: exposure.unknown > 0,
+    was_off_table: exposure.warmest is some(warmest) and warmest > product.aging.warmest(),
+  }
+
+  Probe { number, exposure, findings }
+}
+
+// Known harm rejects a load whatever else is in doubt, since the doubt could only add to it.
+fn verdict_on(probes: [Probe]) -> Verdict {
+  if probes.any(probe => probe.findings.lost_too_much or probe.findings.froze) { return :reject }
+  if probes.any(probe => probe.findings.was_silent or probe.findings.was_off_table) {
+    return :review
+  }
+
+  :pass
+}
+
+// The probe that speaks for the load.
+pub fn Assessment.most_aged(self) -> Probe {
+  most_aged_of(@probes) else panic("a logger has a probe")
+}
+
+// If a good average hid a warm spell that mattered, this is the probe where it did the most harm.
+pub fn Assessment.hidden_warm_spell(self, product: Product) -> Probe? {
+  if not @mean_verdict.is_accepted { return none }
+  most_aged_of(@probes.filter(probe => probe.suffered_from_warmth(product)))
+}
+
+// Of probes that tie, this is the first.
+fn most_aged_of(probes: [Probe]) -> Probe? {
+  probes.min_by(probe => (-probe.exposure.lost, probe.number))
+}
+
+fn Probe.suffered_from_warmth(self, product: Product) -> Bool {
+  was_warm = @exposure.warmest is some(warmest) and product.is_warm(warmest)
+  was_warm and (@findings.lost_too_much or @findings.was_off_table)
+}
