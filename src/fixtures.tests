@@ -34,3 +34,11 @@ pub fn every_half_hour(temperatures: [Celsius]) -> Readings {
     celsius: temperatures[index],
   })
 }
+
+// These describe the same berries as above.
+pub const aging_csv = "product,celsius,rate\nberries,0,1\nberries,10,3\nberries,20,9\n"
+
+pub const products_header =
+  "product,range_low,range_high,freezes_at,allowed_loss_hours,allowed_gap_minutes\n"
+
+pub const berries_row = "berries,0,4,-1,5,30\n"

@@ -1,0 +1,85 @@
+// Reads the fleet's products, and the aging table of each.
+import csv
+import ./aging { Life, Rate, Row }
+import ./product { Product }
+import ./sheet { Mistake, Name, mistake_at, rows_of }
+import ./units { Celsius, Minutes }
+
+data AgingRow { product: Name, celsius: Celsius, rate: Rate }
+AgingRow is csv.Csv
+
+type Hours = Decimal(3)
+
+data ProductRow {
+  product: Name,
+  range_low: Celsius,
+  range_high: Celsius,
+  freezes_at: Celsius,
+  allowed_loss_hours: Hours,
+  allowed_gap_minutes: Minutes,
+}
+
+ProductRow is csv.Csv
+
+// Both of these are keyed by the product's name.
+pub type Tables = Map<Text, aging.Table>
+pub type Catalog = Map<Text, Product>
+
+pub fn read_tables(text: Str) -> Tables {
+  var rows_by_product = Map<Text, List<Row>>()
+  for (_, row) in rows_of<AgingRow>(text) {
+    rows_by_product.get_or_insert(row.product, [])
+      .push(Row { celsius: row.celsius, rate: row.rate })
+  }
+
+  var tables = Tables()
+  for name, rows in rows_by_product {
+    tables[name] = aging.Table(rows) catch e {
+      fail Mistake { message: "the table for {name} {describe(e)}" }
+    }
+  }
+
+  tables
+}
+
+fn describe(problem: aging.BadTable) -> Text {
+  match problem {
+    :empty => "has no rows"
+    :repeated(celsius) => "has two rows for {celsius} C"
+    :falling(celsius) => "has a lower rate at {celsius} C than at a colder temperature"
+  }
+}
+
+pub fn read_products(text: Str, tables: Tables) -> Catalog {
+  var catalog = Catalog()
+  for (line, row) in rows_of<ProductRow>(text) {
+    if catalog.has(row.product) { fail mistake_at(line, "{row.product} is listed twice") }
+    catalog[row.product] = product_of(line, row, tables)
+  }
+
+  // A misspelled name would otherwise drop a row from a table, and nobody would notice.
+  for name, _ in tables {
+    if not catalog.has(name) {
+      fail Mistake { message: "{name} has an aging table, but isn't listed" }
+    }
+  }
+
+  catalog
+}
+
+fn product_of(line: Int, row: ProductRow, tables: Tables) -> Product {
+  if row.range_low > row.range_high { fail mistake_at(line, "range_low is above range_high") }
+  if row.allowed_loss_hours < 0 { fail mistake_at(line, "allowed_loss_hours is negative") }
+  allowed_units = row.allowed_loss_hours.units.checked_mul(60)
+    else fail mistake_at(line, "allowed_loss_hours is too large")
+
+  Product {
+    name: row.product,
+    range_low: row.range_low,
+    range_high: row.range_high,
+    freezes_at: row.freezes_at,
+    allowed_loss: Life.units(allowed_units),
+    allowed_gap: row.allowed_gap_minutes,
+    aging: tables.get(row.product) else fail mistake_at(line, "{row.product} has no aging table"),
+  }
+}

@@ -1,0 +1,49 @@
+import ./fixtures { aging_csv, berries, berries_row, products_header }
+
+fn catalog_of(rows: Str) -> Catalog {
+  read_products(products_header + rows, read_tables(aging_csv))
+}
+
+fn products_mistake(rows: Str) -> Text {
+  _ = catalog_of(rows) catch e { return e.message }
+  "nothing"
+}
+
+fn tables_mistake(text: Str) -> Text {
+  _ = read_tables(text) catch e { return e.message }
+  "nothing"
+}
+
+test "a product is read with its table" { expect catalog_of(berries_row).values() == [berries()] }
+
+test "columns and rows may come in any order, with spaces and other columns" {
+  text = "rate,source,product,celsius\r\n9,lab,berries,20\r\n1, , berries ,0.0\r\n3.000,,berries,10"
+  expect read_tables(text) == read_tables(aging_csv)
+}
+
+test "a mistake in a table is refused" {
+  expect tables_mistake("") == "there's no column named product"
+  expect tables_mistake("product,celsius\n") == "there's no column named rate"
+  expect tables_mistake(aging_csv + "berries,-5,-0.1") == "rate: must be 0 to 1000000, on line 5"
+  expect tables_mistake(aging_csv + "berries,5.25,2")
+    == "celsius: must be a number with at most 1 decimal places, on line 5"
+  expect tables_mistake(aging_csv + "berries,5")
+    == "a row has a different number of cells than the header, on line 5"
+  expect tables_mistake(aging_csv + " ,5,2") == "product: can't be blank, on line 5"
+  expect tables_mistake(aging_csv + "berries,10,3")
+    == "the table for berries has two rows for 10.0 C"
+  expect tables_mistake(aging_csv + "berries,30,8")
+    == "the table for berries has a lower rate at 30.0 C than at a colder temperature"
+}
+
+test "a mistake in a product is refused" {
+  expect products_mistake(berries_row + berries_row) == "berries is listed twice, on line 3"
+  expect products_mistake("kale,0,4,-1,5,30") == "kale has no aging table, on line 2"
+  expect products_mistake("") == "berries has an aging table, but isn't listed"
+  expect products_mistake("berries,4,0,-1,5,30") == "range_low is above range_high, on line 2"
+  expect products_mistake("berries,0,4,-1,-5,30") == "allowed_loss_hours is negative, on line 2"
+  expect products_mistake("berries,0,4,-1,1000000000000000,30")
+    == "allowed_loss_hours is too large, on line 2"
+  expect products_mistake("berries,0,4,-1,5,-30")
+    == "allowed_gap_minutes: must be 0 to 4294967295, on line 2"
+}

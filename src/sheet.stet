@@ -1,0 +1,36 @@
+// Reads the CSV files that people keep, and says where they're wrong.
+import csv
+
+pub data Mistake { message: Text }
+
+pub fn mistake_at(line: Int, message: Str) -> Mistake {
+  Mistake { message: "{message}, on line {line}" }
+}
+
+pub type Name = Text where not it.is_empty(), "can't be blank"
+
+// Returns each row below the header, with its line number. Columns are found by their names, and
+// any others are ignored.
+pub fn rows_of<T: csv.Csv + Owned>(text: Str) -> List<(Int, T)> fails Mistake {
+  var rows = List<(Int, T)>()
+  {
+    var reader = csv.named_reader(text, ',')
+    for column in csv.column_names<T>() {
+      if not reader.names.has(column) {
+        fail Mistake { message: "there's no column named {column}" }
+      }
+    }
+
+    while reader.next() {
+      rows.push((reader.line, reader.decode<T>(csv.RecordOptions { trim_cells: true })))
+    }
+  } catch e {
+    fail match e {
+      Mistake(mistake) => mistake
+      csv.ParseError(problem) => Mistake { message: "{problem}" }
+      csv.RecordError(problem) => Mistake { message: "{problem}" }
+    }
+  }
+
+  rows
+}
