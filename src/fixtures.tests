@@ -42,3 +42,4 @@ pub const products_header =
   "product,range_low,range_high,freezes_at,allowed_loss_hours,allowed_gap_minutes\n"
 
 pub const berries_row = "berries,0,4,-1,5,30\n"
+pub const loads_header = "load,product,departed,arrived,logger\n"

@@ -1,0 +1,45 @@
+import ./fixtures { berries, loads_header, two_hours }
+import ./sheet { Mistake }
+
+fn loads_of(rows: Str) -> List<Load> {
+  read_loads(loads_header + rows, Map.of([berries()], product => (product.name, product)))
+}
+
+fn trip_between(departed: Str, arrived: Str) -> Trip {
+  loads_of("A,berries,{departed},{arrived},a.tlog")[0].trip
+}
+
+fn mistake_in(rows: Str) -> Text {
+  _ = loads_of(rows) catch Mistake(e) { return e.message }
+  "nothing"
+}
+
+const row = "A,berries,1970-01-01T00:00:00Z,1970-01-01T02:00:00Z,a.tlog\n"
+
+test "a load is read with its product" {
+  expect loads_of(row)
+    == [Load { name: "A", product: berries(), trip: two_hours, logger: "a.tlog" }]
+  expect loads_of("").is_empty()
+}
+
+test "a trip may cross time zones" {
+  expect trip_between("1970-01-01T01:00:00+01:00", "1969-12-31T21:00:00-05:00") == two_hours
+}
+
+test "a minute that's partly in the trip counts" {
+  expect trip_between("1970-01-01T00:00:59Z", "1970-01-01T01:59:01Z") == two_hours
+}
+
+test "the longest trip fits a logger's clock" {
+  expect trip_between("1970-01-01T00:00:00Z", "9999-12-31T23:59:59Z").minutes() == 4_223_371_680
+}
+
+test "a mistake in a load is refused" {
+  expect mistake_in(row + row) == "A is listed twice, on line 3"
+  expect mistake_in(row.replace("berries", "kale")) == "there's no product named kale, on line 2"
+  expect mistake_in(row.replace("T02", "T00")) == "arrived: must be later than departed, on line 2"
+  expect mistake_in(row.replace("Z", ""))
+    == "departed: must be a time such as 2027-01-04T06:00:00Z, on line 2"
+  expect mistake_in(row.replace("1970", "1969"))
+    == "departed: must be in 1970 or later, when a logger's clock starts, on line 2"
+}
