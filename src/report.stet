@@ -1,0 +1,101 @@
+// Describes one load for the person who has to accept it or turn it away.
+import printf
+import unicode
+import ./exposure { Exposure }
+import ./logger { MeanVerdict }
+import ./manifest { Load }
+import ./product { Product }
+import ./units { Celsius }
+import ./verdict { Assessment, Outcome, Probe }
+import ./wording { duration, loss_text, period, stretch_text }
+
+pub fn describe(load: Load, outcome: Outcome) -> Text {
+  trip = load.trip
+  heading = "{load.name} ({load.product.name}): {outcome.verdict().name.upper_ascii()}"
+  details = match outcome {
+    :assessed(assessment) => details_of(assessment, load.product)
+    :unreadable(reason) => ["The logger can't be read, so the whole trip is unknown: {reason}"]
+  }
+
+  // Names come from other people's files, and mustn't be able to forge a line.
+  var text = printf.replace_control_chars(heading) + "\n"
+  text.add("  Trip: {period(trip.departed, trip.arrived)}, {duration(trip.minutes())}\n")
+  for line in details { text.add("  {printf.replace_control_chars(line)}\n") }
+  text
+}
+
+fn details_of(assessment: Assessment, product: Product) -> List<Text> {
+  probe = assessment.most_aged()
+  is_partial =
+    assessment.probes.any(each => each.findings.was_silent or each.findings.was_off_table)
+  used = "{if is_partial { "at least " } else { "" }}{loss_text(probe.exposure.lost)}"
+  allowed = duration(product.allowed_loss.to_int(:down))
+
+  var lines: List<Text> = [
+    "Old verdict: {old_verdict(assessment.mean_verdict)}",
+    "Shelf life used: {used} at probe {probe.number}, of {allowed} allowed",
+  ]
+  if probe.exposure.costliest is some(stretch) {
+    lines.push("Costliest stretch: {stretch_text(stretch)}")
+  }
+
+  lines.append(assessment.probes.flat_map(each => reasons(each, product)))
+  lines.append(probe_table(assessment.probes))
+  lines
+}
+
+fn old_verdict(judged: MeanVerdict) -> Text {
+  word = if judged.is_accepted { "accept" } else { "reject" }
+  if judged.mean is some(mean) {
+    "{word}, on a mean of {mean} C"
+  } else {
+    "{word}, with no readings"
+  }
+}
+
+fn reasons(probe: Probe, product: Product) -> List<Text> {
+  var reasons = List<Text>()
+  if probe.findings.lost_too_much { reasons.push("used more shelf life than is allowed") }
+  if probe.findings.froze {
+    reasons.push("fell to the freezing point of {product.freezes_at} C or below")
+  }
+
+  if probe.findings.was_off_table {
+    reasons.push("rose past the aging table's end at {product.aging.warmest()} C")
+  }
+
+  if probe.findings.was_silent { reasons.push(silence(probe.exposure, product)) }
+  reasons.map(reason => "Probe {probe.number} {reason}.")
+}
+
+fn silence(exposure: Exposure, product: Product) -> Text {
+  if exposure.warmest is none { return "has no readings from the trip" }
+  "was silent for {duration(exposure.longest_silence)}, and the allowed gap is {duration(product.allowed_gap)}"
+}
+
+fn probe_table(probes: [Probe]) -> List<Text> {
+  var rows: List<List<Text>> = [
+    ["Probe", "Used", "Measured", "Unknown", "Warm", "Frozen", "Coldest", "Warmest"],
+  ]
+
+  for probe in probes {
+    exposure = probe.exposure
+    rows.push([
+      "{probe.number}",
+      loss_text(exposure.lost),
+      duration(exposure.measured),
+      duration(exposure.unknown),
+      duration(exposure.warm),
+      duration(exposure.frozen),
+      temperature(exposure.coldest),
+      temperature(exposure.warmest),
+    ])
+  }
+
+  table = unicode.format_table(rows, List.filled(rows[0].size, unicode.Align.right))
+  table.lines().map(line => Text(line))
+}
+
+fn temperature(celsius: Celsius?) -> Text {
+  if celsius is some(known) { "{known} C" } else { "-" }
+}

@@ -1,0 +1,57 @@
+import ./fixtures { berries, every_half_hour, readings_at, two_hours }
+import ./logger { Dump }
+import ./units { Readings }
+
+fn load_named(name: Str) -> Load {
+  Load { name, product: berries(), trip: two_hours, logger: "a" }
+}
+
+fn report_on(take probes: List<Readings>, mean: Celsius?) -> Text {
+  dump = Dump { probes, mean_verdict: MeanVerdict { mean, is_accepted: mean is not none } }
+  describe(load_named("A"), :assessed(verdict.assess(dump, two_hours, berries())))
+}
+
+test "a load's report has both verdicts, the costliest stretch and each probe" {
+  expect report_on([every_half_hour([0, 0, 0, 0, 0]), every_half_hour([0, 0, 20, 0, 0])], 2) == """
+    A (berries): REJECT
+      Trip: 1970-01-01 00:00 to 1970-01-01 02:00 UTC, 2h00m
+      Old verdict: accept, on a mean of 2.0 C
+      Shelf life used: 6h00m at probe 2, of 5h00m allowed
+      Costliest stretch: 1970-01-01 00:45 to 1970-01-01 01:15 UTC, up to 20.0 C, cost 4h30m in 0h30m
+      Probe 2 used more shelf life than is allowed.
+      Probe   Used  Measured  Unknown   Warm  Frozen  Coldest  Warmest
+          1  2h00m     2h00m    0h00m  0h00m   0h00m    0.0 C    0.0 C
+          2  6h00m     2h00m    0h00m  0h30m   0h00m    0.0 C   20.0 C
+
+    """
+}
+
+test "every reason is given, and a loss that may be higher says so" {
+  lines = report_on([readings_at([(0, -2), (20, 21), (100, 0)])], 2).lines().map(line => Text(line))
+  expect lines[3] == "  Shelf life used: at least 2h00m at probe 1, of 5h00m allowed"
+  expect lines[5] == "  Probe 1 fell to the freezing point of -1.0 C or below."
+  expect lines[6] == "  Probe 1 rose past the aging table's end at 20.0 C."
+  expect lines[7] == "  Probe 1 was silent for 1h20m, and the allowed gap is 0h30m."
+}
+
+test "a logger that recorded nothing has no stretch" {
+  expect report_on([readings_at([])], none) == """
+    A (berries): REVIEW
+      Trip: 1970-01-01 00:00 to 1970-01-01 02:00 UTC, 2h00m
+      Old verdict: reject, with no readings
+      Shelf life used: at least 0h00m at probe 1, of 5h00m allowed
+      Probe 1 has no readings from the trip.
+      Probe   Used  Measured  Unknown   Warm  Frozen  Coldest  Warmest
+          1  0h00m     0h00m    2h00m  0h00m   0h00m        -        -
+
+    """
+}
+
+test "a name can't forge a line of the report" {
+  expect describe(load_named("A: PASS\nB"), :unreadable("it's\nlost")) == """
+    A: PASS\u{fffd}B (berries): REVIEW
+      Trip: 1970-01-01 00:00 to 1970-01-01 02:00 UTC, 2h00m
+      The logger can't be read, so the whole trip is unknown: it's\u{fffd}lost
+
+    """
+}

@@ -1,0 +1,26 @@
+// How the report writes its quantities.
+import time
+import ./aging { Life }
+import ./loss { Stretch }
+import ./units { Minute }
+
+pub fn duration(minutes: Int) -> Text { "{minutes / 60}h{(minutes % 60).zero_pad(2)}m" }
+
+// This rounds up, so that a loss that's just over the limit doesn't look as if it's on it.
+pub fn loss_text(lost: Life) -> Text { duration(lost.to_int(:up)) }
+
+pub fn period(from: Minute, to: Minute) -> Text { "{minute_text(from)} to {minute_text(to)} UTC" }
+
+pub fn stretch_text(stretch: Stretch) -> Text {
+  cost = "cost {loss_text(stretch.lost)} in {duration(stretch.to - stretch.from)}"
+  "{period(stretch.from, stretch.to)}, up to {stretch.warmest} C, {cost}"
+}
+
+fn minute_text(minute: Minute) -> Text {
+  moment = Moment.from_seconds(minute * 60)
+  "{time.date(moment)} {(minute / 60 % 24).zero_pad(2)}:{(minute % 60).zero_pad(2)}"
+}
+
+expect duration(0) == "0h00m" and duration(6_005) == "100h05m"
+expect loss_text(300) == "5h00m" and loss_text(300.001) == "5h01m"
+expect period(65, 1_440) == "1970-01-01 01:05 to 1970-01-02 00:00 UTC"
