@@ -9,6 +9,7 @@ import ./logger { Logger }
 import ./manifest { Load }
 import ./report
 import ./sheet { Mistake }
+import ./summary { Summary }
 import ./verdict { Outcome, assess }
 
 // Judges refrigerated loads by the shelf life that they lost in transit.
@@ -58,14 +59,15 @@ fn examine(load: Load, loggers: Path) -> Outcome {
 
 // Returns whether every load passed. Only one logger's readings are in memory at a time.
 fn print_report(loads: [Load], loggers: Path) -> Bool {
-  var all_passed = true
+  var summary = Summary.new()
   for load in loads {
     outcome = examine(load, loggers)
     io.write_stdout(report.describe(load, outcome) + "\n")
-    if outcome.verdict() != :pass { all_passed = false }
+    summary.add(load, outcome)
   }
 
-  all_passed
+  io.write_stdout(summary.text())
+  summary.all_passed()
 }
 
 fn report_error(exit_code: u8, message: Str) -> u8 {

@@ -40,6 +40,15 @@ test "the exit code is 0 only if every load passes" with scenarios {
   with_loads([logger], () => expect_lines(run_command(arguments), exit_code, [heading]))
 }
 
+test "the report ends with the loads that hid a warm spell" with scenarios {
+  with_loads(["spell", "cold"], () => {
+    expect_lines(run_command(arguments), 1, [
+      "Loads that hid a warm spell behind a good average: 1",
+      "  L-spell: the mean was 4.0 C, but probe 1 was warm for 0h30m and reached 20.0 C",
+    ])
+  })
+}
+
 test "a logger that can't be read holds its own load, and no other" with scenarios {
   (logger, reason) = each(
     ("torn", "torn: it's cut short, or has extra bytes"),
