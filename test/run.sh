@@ -18,6 +18,13 @@ expect_text() {
   grep -qF -- "$2" "$1" || { echo "expected '$2' in $1, but got: $(cat "$1")"; exit 1; }
 }
 
+cp -R "$(dirname "$0")/../sample/." .
+expect_exit 1 "$PROGRAM" loads.csv --products products.csv --aging aging.csv --loggers loggers
+diff report.txt out
+
+head -n 2 loads.csv > good.csv
+expect_exit 0 "$PROGRAM" good.csv --products products.csv --aging aging.csv --loggers loggers
+
 expect_exit 2 "$PROGRAM" missing --products missing --aging missing --loggers missing
 expect_text err 'no such file or folder'
 
