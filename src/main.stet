@@ -41,6 +41,12 @@ fn read_loads(options: Options) -> List<Load> {
   read_sheet(options.loads, text => manifest.read_loads(text, products))
 }
 
+// Without this, a mistyped folder would look like a fleet that had lost every logger.
+fn check_folder(folder: cli.File) {
+  stat = io.stat(folder.path()) catch e { fail BadInput { message: e.unquoted() } }
+  if stat?.kind != :folder { fail BadInput { message: "{folder}: no such folder" } }
+}
+
 // A logger that's missing or damaged is one load's problem, so it doesn't end the run.
 fn examine(load: Load, loggers: Path) -> Outcome {
   // A load is only assessed, and so can only pass, if its logger was read and decoded.
@@ -77,6 +83,7 @@ fn report_error(exit_code: u8, message: Str) -> u8 {
 fn main() -> u8 {
   options = cli.read<Options>("shelf-life") catch e { return cli.report(e) }
   loads = read_loads(options) catch e { return report_error(2, e.message) }
+  check_folder(options.loggers) catch e { return report_error(2, e.message) }
   all_passed = print_report(loads, options.loggers.path()) catch e {
     return report_error(3, "the report is incomplete: {e.unquoted()}")
   }

@@ -87,6 +87,14 @@ test "a missing sheet or option is refused" with scenarios {
   })
 }
 
+test "a loggers' folder that isn't one is refused" with scenarios {
+  name = each("x", "outside")
+  with_loads(["cold"], () => {
+    expect run_command(arguments.replace("dumps", name))
+      == CommandResult { exit_code: 2, stderr: "shelf-life: {name}: no such folder\n" }
+  })
+}
+
 test "a report that can't be written ends the run with 3" with scenarios {
   with_loads(["cold"], () => {
     process = start_command(arguments)
