@@ -1,4 +1,8 @@
+import ./aging { Life }
 import ./fixtures { berries, every_half_hour, readings_at, two_hours }
+import ./dumps { dump_of, no_reading }
+import ./logger { Logger }
+import ./model { Sample }
 
 fn cold() -> Readings { every_half_hour([0, 0, 0, 0, 0]) }
 
@@ -61,4 +65,67 @@ test "a trip that was only too long hid no warm spell" {
   dump = Dump { probes: [cold()], mean_verdict: MeanVerdict { mean: 0, is_accepted: true } }
   assessment = assess(dump, two_hours, product)
   expect assessment.verdict == :reject and assessment.hidden_warm_spell(product) is none
+}
+
+// These sit on each limit and just past it. Most are harmless, so that some loads pass.
+table Level     | tenths: i16 {
+  ideal         | 0
+  cold          | 13
+  top_of_range  | 40
+  warm          | 41
+  hot           | 127
+  end_of_table  | 200
+  past_table    | 201
+  almost_frozen | -9
+  frozen        | -10
+  missed        | no_reading
+}
+
+type Wait = Int where 1 <= it <= 7
+type Margin = Int where -7 <= it <= 7
+data Record { wait: Wait, first: Level, second: Level }
+type Records = List<Record> where it.size <= 20
+
+test "a decoded dump is assessed as the plain model says" (
+  records: Records,
+  lead: Margin,
+  tail: Margin,
+) {
+  var rows = List<(Int, List<i16>)>(), now = 10
+  for record in records {
+    rows.push((now, [record.first.tenths, record.second.tenths]))
+    now += record.wait
+  }
+
+  departed = 10 - lead
+  arrived = max((rows.last()?.0 else 10) + tail, departed + 1)
+  product = Product {
+    ..berries(),
+    allowed_gap: model.allowed_gap,
+    allowed_loss: Life(model.allowed_minutes),
+  }
+
+  assessment = assess(Logger.decode(dump_of(2, rows), 0, 4), Trip { departed, arrived }, product)
+
+  probes = List.filled_by(2, probe => {
+    samples = rows.map(((minute, readings)) => Sample { minute, tenths: readings[probe] })
+    samples.filter(sample => sample.tenths != no_reading and departed <= sample.minute <= arrived)
+  })
+
+  expect assessment.verdict.name == model.verdict_of(probes, departed, arrived)
+  expect assessment.probes.map(probe => totals_of(probe.exposure))
+    == probes.map(samples => model.totals_of(samples, departed, arrived))
+}
+
+fn totals_of(exposure: Exposure) -> model.Totals {
+  model.Totals {
+    lost: exposure.lost.units,
+    measured: exposure.measured,
+    unknown: exposure.unknown,
+    warm: exposure.warm,
+    frozen: exposure.frozen,
+    stretch: exposure.costliest.map(
+      stretch => (Int(stretch.from), Int(stretch.to), stretch.lost.units)
+    ),
+  }
 }
