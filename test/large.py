@@ -1,0 +1,56 @@
+#!/usr/bin/env python3
+"""Runs the built program, $PROGRAM, on a long trip, on a wide logger and on a large fleet."""
+import os
+import struct
+import subprocess
+import zlib
+from pathlib import Path
+
+
+def write_dump(name, probe_count, minutes, warm_minutes):
+    """Every probe reads 0 degrees once a minute, but the last reads 20 in the warm minutes."""
+    cold = struct.pack(f"<{probe_count}h", *[0] * probe_count)
+    warm = cold[:-2] + struct.pack("<h", 200)
+    contents = b"TLOG" + struct.pack("<BBI", 1, probe_count, minutes) + b"".join(
+        struct.pack("<I", minute) + (warm if minute in warm_minutes else cold)
+        for minute in range(minutes)
+    )
+    Path("dumps", name).write_bytes(contents + struct.pack("<I", zlib.crc32(contents)))
+
+
+def check(loads, expected_lines):
+    rows = "".join(
+        f"L{number},berries,1970-01-01T00:00:00Z,{arrived}T00:00:00Z,{logger}\n"
+        for number, (arrived, logger) in enumerate(loads)
+    )
+    Path("loads.csv").write_text("load,product,departed,arrived,logger\n" + rows)
+    arguments = "loads.csv --products products.csv --aging aging.csv --loggers dumps".split()
+    run = subprocess.run([os.environ["PROGRAM"], *arguments], capture_output=True, text=True)
+    assert (run.returncode, run.stderr) == (1, ""), (run.returncode, run.stderr)
+    lines = [line.strip() for line in run.stdout.splitlines()]
+    for line in expected_lines:
+        assert line in lines, (line, lines[:8])
+
+
+Path("dumps").mkdir()
+Path("aging.csv").write_text("product,celsius,rate\nberries,0,1\nberries,20,9\n")
+Path("products.csv").write_text(
+    "product,range_low,range_high,freezes_at,allowed_loss_hours,allowed_gap_minutes\n"
+    "berries,0,4,-1,30,30\n"
+)
+SPELL = range(60, 120)
+STRETCH = (
+    "Costliest stretch: 1970-01-01 01:00 to 1970-01-01 02:00 UTC, up to 20.0 C, cost 9h00m in 1h00m"
+)
+
+write_dump("year", 4, 365 * 1440, SPELL)
+check([("1971-01-01", "year")], ["Shelf life used: 8768h00m at probe 4, of 30h00m allowed", STRETCH])
+
+write_dump("wide", 255, 7 * 1440, SPELL)
+check([("1970-01-08", "wide")], ["Shelf life used: 176h00m at probe 255, of 30h00m allowed", STRETCH])
+
+write_dump("day", 2, 1440, SPELL)
+check([("1970-01-02", "day")] * 5000, ["Loads that hid a warm spell behind a good average: 5000"])
+
+# A mistyped year makes a trip of four billion minutes, which mustn't be walked one at a time.
+check([("9999-01-01", "day")], ["Shelf life used: at least 31h59m at probe 2, of 30h00m allowed"])
