@@ -26,6 +26,13 @@ pub spec fn is_heard_after(readings: [Reading], minute: Int, allowed_gap: Int) -
   any reading in readings { minute < reading.at <= minute + allowed_gap }
 }
 
+pub spec fn is_always_heard(readings: [Reading], trip: Trip, allowed_gap: Int) -> Bool {
+  (any reading in readings { trip.departed <= reading.at <= trip.arrived })
+    and every minute in trip.departed..trip.arrived - allowed_gap {
+      is_heard_after(readings, minute, allowed_gap)
+    }
+}
+
 pub fn spans_of(readings: Readings, trip: Trip, allowed_gap: Minutes) -> List<Span> {
   // Every minute of the trip is in exactly one span.
   claim cover(result, trip.departed, trip.arrived)
@@ -38,8 +45,21 @@ pub fn spans_of(readings: Readings, trip: Trip, allowed_gap: Minutes) -> List<Sp
     }
   }
 
+  // And a probe that was heard, and was never silent for that long, has no unknown minutes.
+  claim if is_always_heard(readings, trip, allowed_gap) {
+    result.all(span => span.celsius is not none)
+  }
+
   var spans = List<Span>(), last = Mark { at: trip.departed, celsius: none }
-  for reading in readings {
+  for index, reading in readings {
+    invariant if is_always_heard(readings, trip, allowed_gap) {
+      spans.all(span => span.celsius is not none)
+    }
+
+    invariant every earlier in readings[..index] {
+      if trip.includes(earlier) { earlier.at <= last.at and last.celsius is not none }
+    }
+
     invariant if spans.all(span => span.celsius is not none) {
       every minute in trip.departed..last.at { is_heard_after(readings, minute, allowed_gap) }
     }

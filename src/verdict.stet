@@ -3,7 +3,7 @@ import ./exposure { Exposure, exposure_of }
 import ./logger { Dump, MeanVerdict }
 import ./loss { total_loss }
 import ./product { Product }
-import ./timeline { Trip, is_heard_after, spans_of }
+import ./timeline { Trip, is_always_heard, is_heard_after, spans_of }
 import ./units { Readings }
 
 pub type Verdict = pass | review | reject
@@ -39,6 +39,15 @@ pub fn assess(dump: Dump, trip: Trip, product: Product) -> Assessment {
   // or too warm for the table to say what it lost.
   claim if result.verdict == :pass {
     every readings in dump.probes { is_within_table(readings, trip, product) }
+  }
+
+  // Any other load passes.
+  claim if dump.probes.all(
+    readings => not is_harmed(readings, trip, product)
+      and is_always_heard(readings, trip, product.allowed_gap)
+      and is_within_table(readings, trip, product)
+  ) {
+    result.verdict == :pass
   }
 
   probes = List.filled_by(
