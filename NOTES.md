@@ -19,4 +19,23 @@
 4. A load that froze, or lost more than is allowed at any one probe, is rejected, however good its
    average is.
 5. A load whose logger can't be read is never passed, and doesn't hold up the other loads.
-6. No stretch of a probe's trip cost more above its average than the one that's reported.
+6. No stretch of a probe's trip ran further ahead of its average loss than the one that's reported.
+
+## Other rules
+- Between two rows of a table, the rate follows a straight line, and is rounded up to a thousandth.
+  Past either end it's the nearest row's rate, so frozen minutes still age.
+- A table is refused if it repeats a temperature, or if its rate falls as it gets warmer. For produce
+  that's hurt by chilling, set `freezes_at` to where that harm begins.
+- Temperatures have at most one decimal place. Rates have three, and run from 0 to 1,000,000.
+- Readings from outside the trip are left out of the new verdict. The old one still averages the whole
+  dump, across all probes, and rounds to a tenth before it compares.
+- A minute that's equally near two readings takes the earlier one.
+- A probe with no readings from the trip is all unknown, even if the trip is shorter than the gap.
+- A minute that's partly in a trip counts as in it. A trip can't start before 1970.
+- The report shows times in UTC, and rounds losses up to a whole minute.
+- A stretch's average rate is rounded up to a thousandth. Of stretches that tie, the longest is shown,
+  and then the earliest. Of probes that tie, the first is.
+- A dump with any damage is unreadable as a whole, and has no old verdict.
+- A mistake in a CSV file stops the run before any verdict. That includes a load or a product that's
+  listed twice, an unknown product, a product with no table and a table with no product.
+- CSV columns may come in any order. Other columns, and spaces around a value, are ignored.
