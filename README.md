@@ -58,7 +58,7 @@ These hold for any readings that the decoder returns.
 - A load never passes if a probe was silent for longer than the allowed gap, or read warmer than
   its table goes.
 - A load is rejected exactly when a probe read freezing during the trip, or lost more than is
-  allowed. It passes if every probe has readings and none of these things happened.
+  allowed. It passes if every probe has readings from the trip and none of these things happened.
 - A load is only assessed if its logger was read and decoded.
 - The search for the costliest stretch finds a run of measured spans that no other run beats.
 

@@ -26,6 +26,7 @@ pub spec fn is_heard_after(readings: [Reading], minute: Int, allowed_gap: Int) -
   any reading in readings { minute < reading.at <= minute + allowed_gap }
 }
 
+// The probe has a reading from the trip, and no silence in it that's longer than allowed.
 pub spec fn is_always_heard(readings: [Reading], trip: Trip, allowed_gap: Int) -> Bool {
   (any reading in readings { trip.departed <= reading.at <= trip.arrived })
     and every minute in trip.departed..trip.arrived - allowed_gap {

@@ -41,12 +41,8 @@ pub fn assess(dump: Dump, trip: Trip, product: Product) -> Assessment {
     every readings in dump.probes { is_within_table(readings, trip, product) }
   }
 
-  // Any other load passes.
-  claim if dump.probes.all(
-    readings => not is_harmed(readings, trip, product)
-      and is_always_heard(readings, trip, product.allowed_gap)
-      and is_within_table(readings, trip, product)
-  ) {
+  // A load with nothing wrong at any probe passes.
+  claim if dump.probes.all(readings => is_sound(readings, trip, product)) {
     result.verdict == :pass
   }
 
@@ -79,7 +75,16 @@ spec fn is_within_table(readings: Readings, trip: Trip, product: Product) -> Boo
   }
 }
 
+spec fn is_sound(readings: Readings, trip: Trip, product: Product) -> Bool {
+  not is_harmed(readings, trip, product)
+    and is_always_heard(readings, trip, product.allowed_gap)
+    and is_within_table(readings, trip, product)
+}
+
 fn assess_probe(number: Int, readings: Readings, trip: Trip, product: Product) -> Probe {
+  claim if is_always_heard(readings, trip, product.allowed_gap) { not result.findings.was_silent }
+  claim if is_within_table(readings, trip, product) { not result.findings.was_off_table }
+
   exposure = exposure_of(readings, trip, product)
   findings = Findings {
     lost_too_much: exposure.lost > product.allowed_loss,
