@@ -1,6 +1,14 @@
 # Notes
 
 ## Open questions for the owner
+- **May a fall in temperature be dated before it was read?** For now it isn't: the warmer reading
+  holds until the colder one is taken. Splitting that time between them is a closer estimate, but it
+  breaks rule 1. Strawberries at 20.0 C at 06:00 and 1.0 C at 06:30 would use 4h36m if they arrived at
+  06:29, and 2h40m at 06:30. Holding the warmer one adds under 0.5% to the sample's losses, and can
+  add half a sampling interval to a warm spell or take it from a frozen one.
+- **Should a silence keep the loss of its first minutes?** For now it doesn't. Once it passes the
+  allowed gap, all of it is unknown, so a later arrival can show a lower loss, marked "at least". That
+  can turn REJECT into REVIEW, but never into PASS.
 - **Is there a real logger format?** No C module or dump came with the brief, so legacy/ was written
   first, with a format of its own. The fleet's real decoder would replace that folder and its glue.
 - **Is "a supplied table for each probe" one table per probe?** It's read as one table per product,

@@ -16,12 +16,12 @@ That prints [sample/report.txt](sample/report.txt). This is one of its six made-
     S-102 (strawberries): REJECT
       Trip: 2027-01-04 06:00 to 2027-01-06 18:00 UTC, 60h00m
       Old verdict: accept, on a mean of 2.7 C
-      Shelf life used: 105h26m at probe 2, of 96h00m allowed
-      Costliest stretch: 2027-01-05 12:08 to 2027-01-05 16:53 UTC, up to 22.0 C, cost 37h05m in 4h45m
+      Shelf life used: 105h54m at probe 2, of 96h00m allowed
+      Costliest stretch: 2027-01-05 12:08 to 2027-01-05 17:00 UTC, up to 22.0 C, cost 37h40m in 4h52m
       Probe 2 used more shelf life than is allowed.
       Probe     Used  Measured  Unknown   Warm  Frozen  Coldest  Warmest
-          1   67h11m    60h00m    0h00m  0h00m   0h00m    0.6 C    2.0 C
-          2  105h26m    60h00m    0h00m  4h45m   0h00m    1.2 C   22.0 C
+          1   67h12m    60h00m    0h00m  0h00m   0h00m    0.6 C    2.0 C
+          2  105h54m    60h00m    0h00m  4h52m   0h00m    1.2 C   22.0 C
 
 It exits with 0 if every load passes, 1 if any doesn't, 2 for bad input and 3 if output was lost.
 
@@ -34,10 +34,11 @@ It exits with 0 if every load passes, 1 if any doesn't, 2 for bad input and 3 if
 
 ## How a load is judged
 Each probe is added up by itself. A minute takes the temperature of the nearer reading, so uneven
-sampling doesn't tilt the total, and it costs the table's rate for that temperature. If a probe goes
-longer than the allowed gap without a reading, even at the start or the end of the trip, all of that
-silence is unknown, and no loss is guessed for it. Minutes above `range_high` are warm, and those at
-or below `freezes_at` are frozen.
+sampling is weighted by time, and it costs the table's rate for that temperature. But a fall only
+counts from when it's read, so that a cold reading can't undo the warm minutes before it. If a probe
+goes longer than the allowed gap without a reading, even at the start or the end of the trip, all of
+that silence is unknown, and no loss is guessed for it. Minutes above `range_high` are warm, and
+those at or below `freezes_at` are frozen.
 
 | Verdict | When |
 |-|-|

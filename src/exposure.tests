@@ -3,10 +3,10 @@ import ./units { Degrees, Reading }
 
 fn exposure_for(readings: Readings) -> Exposure { exposure_of(readings, two_hours, berries()) }
 
-test "a warm half hour costs more than the rest of the trip" {
+test "one warm reading costs more than the rest of the trip" {
   exposure = exposure_for(every_half_hour([0, 0, 20, 0, 0]))
-  expect exposure.lost == Life(90 * 1 + 30 * 9)
-  expect exposure.measured == 120 and exposure.warm == 30 and exposure.warmest == 20
+  expect exposure.lost == Life(75 * 1 + 45 * 9)
+  expect exposure.measured == 120 and exposure.warm == 45 and exposure.warmest == 20
 }
 
 test "reading more often doesn't change the loss" {
@@ -17,7 +17,7 @@ test "reading more often doesn't change the loss" {
 
 test "frozen minutes are counted apart, and still age" {
   exposure = exposure_for(every_half_hour([0, -0.9, -1, -30, 0]))
-  expect exposure.frozen == 60 and exposure.coldest == -30 and exposure.lost == 120
+  expect exposure.frozen == 45 and exposure.coldest == -30 and exposure.lost == 120
 }
 
 test "silent minutes are unknown, and no loss is guessed for them" {
@@ -38,6 +38,16 @@ test "the longest trip at the highest rate doesn't overflow" {
   expect exposure_of(readings_at([(0, 0)]), trip, product).lost == 4_294_967_295_000_000
 }
 
+test "a cold reading at the end of a trip doesn't give back the warm minutes before it" {
+  rows = [aging.Row { celsius: 1, rate: 1.16 }, aging.Row { celsius: 20, rate: 9.5 }]
+  strawberries = Product { ..berries(), aging: aging.Table(rows) }
+  readings = readings_at([(0, 20), (30, 1)])
+  lost = [29, 30, 31].map(
+    arrived => exposure_of(readings, Trip { departed: 0, arrived }, strawberries).lost
+  )
+  expect lost == [275.5, 285, 286.16]
+}
+
 type Wait = Int where 1 <= it <= 40
 
 test "a trip never ends with less lost than at any reading on the way" (steps: List<(Wait, i8)>) {
@@ -51,6 +61,22 @@ test "a trip never ends with less lost than at any reading on the way" (steps: L
   }
 }
 
+type Steps = List<(Wait, i8)> where it.size <= 8
+
+test "a minute more never lowers the loss, unless it makes a silence too long" (steps: Steps) {
+  var readings = List<Reading>(), now = 0
+  for (wait, half_degrees) in steps {
+    readings.push(Reading { at: now, celsius: Degrees.units(Int(half_degrees) * 5) })
+    now += wait
+  }
+
+  for arrived in 1..now {
+    sooner = exposure_of(readings, Trip { departed: 0, arrived }, berries())
+    later = exposure_of(readings, Trip { departed: 0, arrived: arrived + 1 }, berries())
+    expect later.lost >= sooner.lost or later.unknown == sooner.unknown + 31
+  }
+}
+
 fn costliest_of(temperatures: [Celsius]) -> Stretch? {
   trip = Trip { departed: 0, arrived: (temperatures.size - 1) * 30 }
   exposure_of(every_half_hour(temperatures), trip, berries()).costliest
@@ -58,17 +84,17 @@ fn costliest_of(temperatures: [Celsius]) -> Stretch? {
 
 test "the costliest stretch is the warm spell, and not the long cold part" {
   expect costliest_of([0, 0, 0, 0, 0, 0, 20, 0, 0, 0, 0, 0, 0])
-    == Stretch { from: 165, to: 195, lost: 270, warmest: 20 }
+    == Stretch { from: 165, to: 210, lost: 405, warmest: 20 }
 }
 
 test "a long mild spell can cost more than a short hot one" {
   expect costliest_of([0, 20, 0, 0, 0, 0, 0, 0, 15, 15, 15, 0, 0, 0, 0, 0, 0])
-    == Stretch { from: 225, to: 315, lost: 540, warmest: 15 }
+    == Stretch { from: 225, to: 330, lost: 630, warmest: 15 }
 }
 
 test "a brief dip doesn't end a stretch" {
   expect costliest_of([0, 0, 0, 20, 0, 20, 0, 0, 0])
-    == Stretch { from: 75, to: 165, lost: 570, warmest: 20 }
+    == Stretch { from: 75, to: 180, lost: 825, warmest: 20 }
 }
 
 test "a steady trip is one stretch, and of two equal spells the earlier is taken" {
@@ -78,6 +104,6 @@ test "a steady trip is one stretch, and of two equal spells the earlier is taken
 
 test "a stretch never crosses a silence" {
   readings = readings_at([(0, 0), (30, 0), (40, 20), (80, 20), (90, 20), (92, 0), (120, 0)])
-  expect exposure_for(readings).costliest == Stretch { from: 80, to: 91, lost: 99, warmest: 20 }
+  expect exposure_for(readings).costliest == Stretch { from: 80, to: 92, lost: 108, warmest: 20 }
   expect exposure_for(readings_at([])).costliest is none
 }

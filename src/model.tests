@@ -38,7 +38,9 @@ fn Rules.temperature(self, samples: [Sample], departed: Int, arrived: Int, minut
   if (after?.minute else arrived) - (before?.minute else departed) > @allowed_gap { return none }
 
   // Distances are from the middle of the minute, and doubled to keep them whole.
-  samples.min_by(sample => ((2 * sample.minute - (2 * minute + 1)).abs(), sample.minute))?.tenths
+  nearest =
+    try samples.min_by(sample => ((2 * sample.minute - (2 * minute + 1)).abs(), sample.minute))
+  max(nearest.tenths, before?.tenths else nearest.tenths)
 }
 
 // The samples have to be those within the trip.

@@ -16,12 +16,12 @@ test "a load's report has both verdicts, the costliest stretch and each probe" {
     A (berries): REJECT
       Trip: 1970-01-01 00:00 to 1970-01-01 02:00 UTC, 2h00m
       Old verdict: accept, on a mean of 2.0 C
-      Shelf life used: 6h00m at probe 2, of 5h00m allowed
-      Costliest stretch: 1970-01-01 00:45 to 1970-01-01 01:15 UTC, up to 20.0 C, cost 4h30m in 0h30m
+      Shelf life used: 8h00m at probe 2, of 5h00m allowed
+      Costliest stretch: 1970-01-01 00:45 to 1970-01-01 01:30 UTC, up to 20.0 C, cost 6h45m in 0h45m
       Probe 2 used more shelf life than is allowed.
       Probe   Used  Measured  Unknown   Warm  Frozen  Coldest  Warmest
           1  2h00m     2h00m    0h00m  0h00m   0h00m    0.0 C    0.0 C
-          2  6h00m     2h00m    0h00m  0h30m   0h00m    0.0 C   20.0 C
+          2  8h00m     2h00m    0h00m  0h45m   0h00m    0.0 C   20.0 C
 
     """
 }

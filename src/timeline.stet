@@ -78,8 +78,11 @@ pub fn spans_of(readings: Readings, trip: Trip, allowed_gap: Minutes) -> List<Sp
 // A reading, or else one of the trip's ends, which has no temperature.
 data Mark { at: Minute, celsius: Celsius? }
 
-// Each minute takes the nearer reading, and a tie goes to the earlier one. A silence is one span,
-// and all of it is unknown.
+// Each minute takes the nearer reading, and a tie goes to the earlier one. But a fall only counts
+// from when it's read. A trip that ended just before then would be charged at the warmer reading
+// throughout, so backdating the colder one would give shelf life back.
+//
+// A silence is one span, and all of it is unknown.
 fn spans_between(first: Mark, second: Mark, allowed_gap: Minutes) -> List<Span> {
   require first.at <= second.at
 
@@ -88,7 +91,8 @@ fn spans_between(first: Mark, second: Mark, allowed_gap: Minutes) -> List<Span> 
   if to - from > allowed_gap { return [Span { from, to, celsius: none }] }
 
   middle = from + (to - from).ceil_div(2)
-  if first.celsius is none or second.celsius is none or middle == to {
+  is_rising = first.celsius is some(earlier) and second.celsius is some(later) and earlier < later
+  if not is_rising or middle == to {
     return [Span { from, to, celsius: first.celsius else second.celsius }]
   }
 

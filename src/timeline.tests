@@ -5,7 +5,7 @@ fn spans_for(readings: [(Minute, Celsius)]) -> List<(Int, Int, Celsius?)> {
   spans.map(span => (Int(span.from), Int(span.to), span.celsius))
 }
 
-test "each minute takes the nearer reading, however unevenly they come" {
+test "as it warms, each minute takes the nearer reading, however unevenly they come" {
   expect spans_for([(100, 1), (130, 2), (131, 3), (136, 4), (160, 5)]) == [
     (100, 115, 1),
     (115, 130, 2),
@@ -15,6 +15,10 @@ test "each minute takes the nearer reading, however unevenly they come" {
     (136, 148, 4),
     (148, 160, 5),
   ]
+}
+
+test "a fall counts from when it's read" {
+  expect spans_for([(100, 20), (130, 1), (160, 0)]) == [(100, 130, 20), (130, 160, 1)]
 }
 
 test "a gap of just the allowed length is measured, and one minute more is all unknown" {

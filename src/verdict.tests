@@ -41,8 +41,8 @@ test "a silence doesn't save a load that's known to be spoiled" {
 }
 
 test "a reading that's too warm for the table holds a load for review" {
-  expect verdict_with(every_half_hour([20, 0, 0, 0, 0])) == :pass
-  expect verdict_with(every_half_hour([20.1, 0, 0, 0, 0])) == :review
+  expect verdict_with(every_half_hour([0, 0, 0, 0, 20])) == :pass
+  expect verdict_with(every_half_hour([0, 0, 0, 0, 20.1])) == :review
 }
 
 test "the old verdict has no say in the new one" {
@@ -54,7 +54,7 @@ test "a warm spell is hidden if the mean accepted it and it did harm" {
   worse = every_half_hour([0, 20, 20, 0, 0])
   expect assessed([cold(), spoiled, worse, worse]).hidden_warm_spell(berries())?.number == 3
   expect assessed([cold(), spoiled, worse, worse]).most_aged().number == 3
-  expect assessed([every_half_hour([25, 0, 0, 0, 0])]).hidden_warm_spell(berries())?.number == 1
+  expect assessed([every_half_hour([0, 0, 0, 0, 25])]).hidden_warm_spell(berries())?.number == 1
 
   expect assessed([spoiled], is_accepted: false).hidden_warm_spell(berries()) is none
   expect assessed([every_half_hour([0, 0, 10, 0, 0])]).hidden_warm_spell(berries()) is none
