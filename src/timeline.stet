@@ -1,4 +1,7 @@
 // Turns one probe's uneven readings into spans of time, each either measured or unknown.
+part proofs/timeline
+
+import ./minutes { reading_after, reading_before, temperature_at }
 import ./units { Celsius, Minute, Minutes, Reading, Readings }
 
 pub data Trip { departed: Minute, arrived: Minute } where departed < arrived
@@ -34,10 +37,26 @@ pub spec fn is_always_heard(readings: [Reading], trip: Trip, allowed_gap: Int) -
     }
 }
 
+// Each span has the temperature that the readings give every one of its minutes.
+pub spec fn follow_readings(
+  spans: [Span],
+  readings: [Reading],
+  trip: Trip,
+  allowed_gap: Int,
+) -> Bool {
+  every span in spans {
+    every minute in span.from..span.to {
+      span.celsius == temperature_at(readings, trip, allowed_gap, minute)
+    }
+  }
+}
+
 pub fn spans_of(readings: Readings, trip: Trip, allowed_gap: Minutes) -> List<Span> {
   // Every minute of the trip is in exactly one span.
   claim cover(result, trip.departed, trip.arrived)
   claim result.sum(span => span.to - span.from) == trip.arrived - trip.departed
+
+  claim follow_readings(result, readings, trip, allowed_gap)
 
   // If every minute counts as measured, the probe was never silent for longer than is allowed.
   claim if result.all(span => span.celsius is not none) {
@@ -65,13 +84,23 @@ pub fn spans_of(readings: Readings, trip: Trip, allowed_gap: Minutes) -> List<Sp
       every minute in trip.departed..last.at { is_heard_after(readings, minute, allowed_gap) }
     }
 
+    invariant follow_readings(spans, readings, trip, allowed_gap)
+    invariant if last.celsius is some(celsius) {
+      any earlier in readings[..index] { earlier.at == last.at and earlier.celsius == celsius }
+    } else {
+      last.at == trip.departed
+    }
+
     if not trip.includes(reading) { continue }
     next = Mark { at: reading.at, celsius: reading.celsius }
+    proof neighbors_decide(readings, trip, allowed_gap, last, next)
     spans.append(spans_between(last, next, allowed_gap))
     last = next
   }
 
-  spans.append(spans_between(last, Mark { at: trip.arrived, celsius: none }, allowed_gap))
+  arrival = Mark { at: trip.arrived, celsius: none }
+  proof neighbors_decide(readings, trip, allowed_gap, last, arrival)
+  spans.append(spans_between(last, arrival, allowed_gap))
   spans
 }
 

@@ -1,0 +1,36 @@
+// Why the spans agree with the readings.
+part of timeline
+
+spec fn is_reading(mark: Mark, readings: [Reading]) -> Bool {
+  any reading in readings { reading.at == mark.at and reading.celsius == mark.celsius }
+}
+
+// Between two marks with no reading between them, no other reading matters.
+proof fn neighbors_decide(
+  readings: Readings,
+  trip: Trip,
+  allowed_gap: Minutes,
+  first: Mark,
+  second: Mark,
+) {
+  require trip.departed <= first.at <= second.at <= trip.arrived
+  require is_reading(first, readings) or (first.celsius is none and first.at == trip.departed)
+  require is_reading(second, readings) or (second.celsius is none and second.at == trip.arrived)
+  require every reading in readings {
+    not trip.includes(reading)
+      or (first.celsius is not none and reading.at <= first.at)
+      or (second.celsius is not none and reading.at >= second.at)
+  }
+
+  claim follow_readings(spans_between(first, second, allowed_gap), readings, trip, allowed_gap)
+
+  prove every minute in first.at..second.at {
+    before = reading_before(readings, trip, minute)
+    before?.celsius == first.celsius and (before?.at else trip.departed) == first.at
+  }
+
+  prove every minute in first.at..second.at {
+    after = reading_after(readings, trip, minute)
+    after?.celsius == second.celsius and (after?.at else trip.arrived) == second.at
+  }
+}
