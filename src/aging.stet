@@ -22,6 +22,8 @@ pub type BadTable = empty | repeated(Celsius) | falling(Celsius)
 
 // The rows may come in any order.
 pub fn Table.new(take rows: List<Row>) -> Table {
+  claim if succeeds { is_permutation(result.rows, old rows) }
+
   if rows.is_empty() { fail BadTable.empty }
   rows.sort_by(row => row.celsius)
   for index in 1..rows.size {
@@ -49,6 +51,21 @@ pub fn Table.rate_at(self, celsius: Celsius) -> Rate {
   claim every row in @rows {
     if row.celsius >= celsius { row.rate >= result }
   }
+
+  // Between two rows, it's the lowest rate that isn't below the straight line that joins them.
+  claim every index in 1..@rows.size {
+    (colder, warmer) = (@rows[index - 1], @rows[index])
+    width = warmer.celsius.units - colder.celsius.units
+    weighted = colder.rate.units * (warmer.celsius.units - celsius.units)
+      + warmer.rate.units * (celsius.units - colder.celsius.units)
+    if colder.celsius <= celsius <= warmer.celsius {
+      (result.units - 1) * width < weighted <= result.units * width
+    }
+  }
+
+  // Past either end, it's the nearest row's.
+  claim if celsius <= @rows[0].celsius { result == @rows[0].rate }
+  claim if celsius >= @rows[@rows.size - 1].celsius { result == @rows[@rows.size - 1].rate }
 
   index = @rows.find_where(row => row.celsius >= celsius) else return @rows[@rows.size - 1].rate
   if index == 0 { @rows[0].rate } else { rate_between(@rows[index - 1], @rows[index], celsius) }

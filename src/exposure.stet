@@ -1,9 +1,12 @@
 // Adds up what the produce around one probe went through.
+part proofs/exposure
+
 import ./aging { Life, Rate }
 import ./loss { Stretch, costliest_stretch, loss_over, total_loss }
+import ./minutes { cost_of, count_minutes, loss_between, temperature_at, trip_loss }
 import ./product { Product }
-import ./timeline { Span, Trip, is_heard_after, spans_of }
-import ./units { Celsius, Minutes, Readings }
+import ./timeline { Span, Trip, cover, follow_readings, is_heard_after, spans_of }
+import ./units { Celsius, Minutes, Reading, Readings }
 
 pub data Exposure {
   lost: Life,  // Unknown minutes add nothing, so with any of those, the true loss is higher.
@@ -20,6 +23,24 @@ pub data Exposure {
 pub fn exposure_of(readings: Readings, trip: Trip, product: Product) -> Exposure {
   // Every minute is either measured or unknown.
   claim result.measured + result.unknown == trip.arrived - trip.departed
+
+  // Each total is what the readings give, taken one minute at a time.
+  spec gap = product.allowed_gap
+  claim result.lost.units == trip_loss(readings, trip, product)
+  claim result.measured == count_minutes(readings, trip, gap, read => read is not none)
+  claim result.unknown == count_minutes(readings, trip, gap, read => read is none)
+  claim result.warm == count_minutes(
+    readings,
+    trip,
+    gap,
+    read => read is some(celsius) and celsius > product.range_high,
+  )
+  claim result.frozen == count_minutes(
+    readings,
+    trip,
+    gap,
+    read => read is some(celsius) and celsius <= product.freezes_at,
+  )
 
   // Nothing that comes later, however cold, gives back what was lost by some point in the trip.
   spec timeline = spans_of(readings, trip, product.allowed_gap)
@@ -46,6 +67,24 @@ pub fn exposure_of(readings: Readings, trip: Trip, product: Product) -> Exposure
   }
 
   spans = spans_of(readings, trip, product.allowed_gap)
+  proof loss_by_minute(spans, readings, trip, product, trip.departed, trip.arrived)
+  proof count_by_minute(spans, readings, trip, gap, read => read is not none)
+  proof count_by_minute(spans, readings, trip, gap, read => read is none)
+  proof count_by_minute(
+    spans,
+    readings,
+    trip,
+    gap,
+    read => read is some(celsius) and celsius > product.range_high,
+  )
+  proof count_by_minute(
+    spans,
+    readings,
+    trip,
+    gap,
+    read => read is some(celsius) and celsius <= product.freezes_at,
+  )
+
   temperatures = readings.filter(reading => trip.includes(reading)).map(reading => reading.celsius)
   lost = loss_over(spans, product.aging)
   measured = minutes_where(spans, span => span.celsius is not none)

@@ -1,5 +1,7 @@
 // What the claims measure the code against: the rules for each minute of a trip, stated from the
 // readings alone. Nothing here is built, and nothing here knows about spans.
+import ./aging
+import ./product { Product }
 import ./timeline { Trip }
 import ./units { Celsius, Reading }
 
@@ -26,4 +28,36 @@ pub spec fn temperature_at(
   later = after else return earlier.celsius
   is_later_nearer = later.at - (minute + 1) < minute - earlier.at
   if is_later_nearer and later.celsius > earlier.celsius { later.celsius } else { earlier.celsius }
+}
+
+// How many of the trip's minutes have a temperature that `counts`.
+pub spec fn count_minutes(
+  readings: [Reading],
+  trip: Trip,
+  allowed_gap: Int,
+  counts: fn(Celsius?) -> Bool,
+) -> Int {
+  range_list(trip.departed, trip.arrived)
+    .count(minute => counts(temperature_at(readings, trip, allowed_gap, minute)))
+}
+
+// What one minute costs, in thousandths of a minute.
+pub spec fn cost_of(temperature: Celsius?, rates: aging.Table) -> Int {
+  if temperature is some(celsius) { rates.rate_at(celsius).units } else { 0 }
+}
+
+pub spec fn loss_between(
+  readings: [Reading],
+  trip: Trip,
+  product: Product,
+  from: Int,
+  to: Int,
+) -> Int {
+  range_list(from, to).sum(
+    minute => cost_of(temperature_at(readings, trip, product.allowed_gap, minute), product.aging)
+  )
+}
+
+pub spec fn trip_loss(readings: [Reading], trip: Trip, product: Product) -> Int {
+  loss_between(readings, trip, product, trip.departed, trip.arrived)
 }

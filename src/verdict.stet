@@ -1,9 +1,9 @@
 // The new verdict on a load, which goes by each of its probes and never by their average.
 import ./exposure { Exposure, exposure_of }
 import ./logger { Dump, MeanVerdict }
-import ./loss { total_loss }
+import ./minutes { trip_loss }
 import ./product { Product }
-import ./timeline { Trip, is_always_heard, is_heard_after, spans_of }
+import ./timeline { Trip, is_always_heard, is_heard_after }
 import ./units { Readings }
 
 pub type Verdict = pass | review | reject
@@ -54,11 +54,9 @@ pub fn assess(dump: Dump, trip: Trip, product: Product) -> Assessment {
 }
 
 spec fn is_harmed(readings: Readings, trip: Trip, product: Product) -> Bool {
-  total_loss(spans_of(readings, trip, product.allowed_gap), product.aging)
-      > product.allowed_loss.units
-    or any reading in readings {
-      trip.departed <= reading.at <= trip.arrived and reading.celsius <= product.freezes_at
-    }
+  trip_loss(readings, trip, product) > product.allowed_loss.units or any reading in readings {
+    trip.departed <= reading.at <= trip.arrived and reading.celsius <= product.freezes_at
+  }
 }
 
 spec fn is_never_silent(readings: Readings, trip: Trip, product: Product) -> Bool {
