@@ -3,7 +3,10 @@ part proofs/exposure
 
 import ./aging { Life, Rate }
 import ./loss { Stretch, costliest_stretch, loss_over, total_loss }
-import ./minutes { cost_of, count_minutes, loss_between, temperature_at, trip_loss }
+import ./minutes {
+  cost_of, count_minutes, has_unknown_minute, is_inside_silence, reading_after, reading_before,
+  loss_between, temperature_at, trip_loss,
+}
 import ./product { Product }
 import ./timeline { Span, Trip, cover, follow_readings, is_heard_after, spans_of }
 import ./units { Celsius, Minutes, Reading, Readings }
@@ -50,6 +53,8 @@ pub fn exposure_of(readings: Readings, trip: Trip, product: Product) -> Exposure
 
   claim result.lost.units == total_loss(timeline, product.aging)
 
+  claim (result.unknown > 0) == has_unknown_minute(readings, trip, product)
+
   // A silence that's longer than allowed always leaves unknown minutes.
   claim if result.unknown == 0 {
     every minute in trip.departed..trip.arrived - product.allowed_gap {
@@ -84,6 +89,13 @@ pub fn exposure_of(readings: Readings, trip: Trip, product: Product) -> Exposure
     gap,
     read => read is some(celsius) and celsius <= product.freezes_at,
   )
+  proof count_range(
+    range_list(trip.departed, trip.arrived),
+    minute => temperature_at(readings, trip, gap, minute) is none,
+  )
+  prove every minute in trip.departed..trip.arrived {
+    range_list(trip.departed, trip.arrived)[minute - trip.departed] == minute
+  }
 
   temperatures = readings.filter(reading => trip.includes(reading)).map(reading => reading.celsius)
   lost = loss_over(spans, product.aging)
@@ -103,6 +115,25 @@ pub fn exposure_of(readings: Readings, trip: Trip, product: Product) -> Exposure
       costliest_stretch(spans, product.aging, average_rate(lost, measured))
     },
   }
+}
+
+// Arriving later never lowers the loss, however cold the rest of the trip is. The exception is when
+// the sooner arrival falls inside a silence that goes on too long, since all of that is unknown.
+pub proof fn loss_is_never_given_back(
+  readings: Readings,
+  sooner: Trip,
+  later: Trip,
+  product: Product,
+) {
+  require sooner.departed == later.departed and sooner.arrived < later.arrived
+
+  claim if exposure_of(readings, sooner, product) returns first
+      and exposure_of(readings, later, product) returns second {
+    first.lost <= second.lost
+      or is_inside_silence(readings, later, product.allowed_gap, sooner.arrived)
+  }
+
+  trip_loss_grows(readings, sooner, later, product)
 }
 
 // It's rounded up, so that a short bump still stands out from a long, steady trip.

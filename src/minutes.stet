@@ -3,7 +3,7 @@
 import ./aging
 import ./product { Product }
 import ./timeline { Trip }
-import ./units { Celsius, Reading }
+import ./units { Celsius, Reading, Readings }
 
 pub spec fn reading_before(readings: [Reading], trip: Trip, minute: Int) -> Reading? {
   readings.last_where(reading => trip.departed <= reading.at <= minute)
@@ -28,6 +28,23 @@ pub spec fn temperature_at(
   later = after else return earlier.celsius
   is_later_nearer = later.at - (minute + 1) < minute - earlier.at
   if is_later_nearer and later.celsius > earlier.celsius { later.celsius } else { earlier.celsius }
+}
+
+pub spec fn has_unknown_minute(readings: Readings, trip: Trip, product: Product) -> Bool {
+  any minute in trip.departed..trip.arrived {
+    temperature_at(readings, trip, product.allowed_gap, minute) is none
+  }
+}
+
+// The moment is in a silence that's longer than allowed, and isn't the reading that began it.
+pub spec fn is_inside_silence(
+  readings: [Reading],
+  trip: Trip,
+  allowed_gap: Int,
+  moment: Int,
+) -> Bool {
+  temperature_at(readings, trip, allowed_gap, moment) is none
+    and every reading in readings { reading.at != moment }
 }
 
 // How many of the trip's minutes have a temperature that `counts`.

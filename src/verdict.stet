@@ -1,7 +1,7 @@
 // The new verdict on a load, which goes by each of its probes and never by their average.
-import ./exposure { Exposure, exposure_of }
+import ./exposure { Exposure, exposure_of, trip_loss_grows }
 import ./logger { Dump, MeanVerdict }
-import ./minutes { trip_loss }
+import ./minutes { has_unknown_minute, trip_loss }
 import ./product { Product }
 import ./timeline { Trip, is_always_heard, is_heard_after }
 import ./units { Readings }
@@ -41,6 +41,11 @@ pub fn assess(dump: Dump, trip: Trip, product: Product) -> Assessment {
     every readings in dump.probes { is_within_table(readings, trip, product) }
   }
 
+  // Nor is any of its minutes unknown, as they all are for a probe with no readings from the trip.
+  claim if result.verdict == :pass {
+    every readings in dump.probes { not has_unknown_minute(readings, trip, product) }
+  }
+
   // A load with nothing wrong at any probe passes.
   claim if dump.probes.all(readings => is_sound(readings, trip, product)) {
     result.verdict == :pass
@@ -51,6 +56,29 @@ pub fn assess(dump: Dump, trip: Trip, product: Product) -> Assessment {
     index => assess_probe(index + 1, dump.probes[index], trip, product),
   )
   Assessment { verdict: verdict_on(probes), mean_verdict: dump.mean_verdict, probes }
+}
+
+// A load that would be rejected now can't be made to pass by keeping it on the road.
+pub proof fn waiting_never_passes_a_rejected_load(
+  dump: Dump,
+  sooner: Trip,
+  later: Trip,
+  product: Product,
+) {
+  require sooner.departed == later.departed and sooner.arrived < later.arrived
+
+  claim if assess(dump, sooner, product) returns first
+      and assess(dump, later, product) returns second {
+    if first.verdict == :reject { second.verdict != :pass }
+  }
+
+  prove every readings in dump.probes {
+    if is_harmed(readings, sooner, product) {
+      is_harmed(readings, later, product) or has_unknown_minute(readings, later, product)
+    }
+  } by {
+    trip_loss_grows(readings, sooner, later, product)
+  }
 }
 
 spec fn is_harmed(readings: Readings, trip: Trip, product: Product) -> Bool {
@@ -81,6 +109,7 @@ spec fn is_sound(readings: Readings, trip: Trip, product: Product) -> Bool {
 
 fn assess_probe(number: Int, readings: Readings, trip: Trip, product: Product) -> Probe {
   claim if is_always_heard(readings, trip, product.allowed_gap) { not result.findings.was_silent }
+  claim result.findings.was_silent == has_unknown_minute(readings, trip, product)
   claim if is_within_table(readings, trip, product) { not result.findings.was_off_table }
 
   exposure = exposure_of(readings, trip, product)

@@ -1,4 +1,4 @@
-// Why adding up spans gives the same totals as going minute by minute.
+// Why adding up spans gives the same totals as going minute by minute, and why the loss grows.
 part of exposure
 
 proof fn sum_by_minute(
@@ -73,4 +73,65 @@ proof fn count_by_minute(
     trip.arrived,
     temperature => if counts(temperature) { 1 } else { 0 },
   )
+}
+
+pub proof fn trip_loss_grows(readings: Readings, sooner: Trip, later: Trip, product: Product) {
+  require sooner.departed == later.departed and sooner.arrived < later.arrived
+
+  claim trip_loss(readings, sooner, product) <= trip_loss(readings, later, product)
+    or is_inside_silence(readings, later, product.allowed_gap, sooner.arrived)
+
+  if not is_inside_silence(readings, later, product.allowed_gap, sooner.arrived) {
+    prove every minute in sooner.departed..sooner.arrived {
+      cost_of(temperature_at(readings, sooner, product.allowed_gap, minute), product.aging)
+        <= cost_of(temperature_at(readings, later, product.allowed_gap, minute), product.aging)
+    } by {
+      minute_never_gets_cheaper(readings, sooner, later, product, minute)
+    }
+
+    sum_le(
+      range_list(sooner.departed, sooner.arrived),
+      minute => cost_of(
+        temperature_at(readings, sooner, product.allowed_gap, minute),
+        product.aging,
+      ),
+      minute => cost_of(
+        temperature_at(readings, later, product.allowed_gap, minute),
+        product.aging,
+      ),
+    )
+    range_list_join(later.departed, sooner.arrived, later.arrived)
+  }
+}
+
+proof fn minute_never_gets_cheaper(
+  readings: Readings,
+  sooner: Trip,
+  later: Trip,
+  product: Product,
+  minute: Int,
+) {
+  require sooner.departed == later.departed
+    and sooner.departed <= minute < sooner.arrived < later.arrived
+  require not is_inside_silence(readings, later, product.allowed_gap, sooner.arrived)
+
+  claim cost_of(temperature_at(readings, sooner, product.allowed_gap, minute), product.aging)
+    <= cost_of(temperature_at(readings, later, product.allowed_gap, minute), product.aging)
+
+  prove reading_before(readings, sooner, minute) == reading_before(readings, later, minute)
+
+  if reading_after(readings, sooner, minute) is some(next) {
+    prove reading_after(readings, later, minute) == next
+  } else {
+    prove reading_before(readings, later, minute) == reading_before(readings, later, sooner.arrived)
+    prove reading_after(readings, later, minute) == reading_after(readings, later, sooner.arrived)
+  }
+
+  if temperature_at(readings, sooner, product.allowed_gap, minute) is some(first) {
+    prove temperature_at(readings, later, product.allowed_gap, minute) is some(second)
+      and first <= second
+    if temperature_at(readings, later, product.allowed_gap, minute) is some(second) {
+      aging.warmer_is_never_slower(product.aging, first, second)
+    }
+  }
 }
