@@ -1,11 +1,15 @@
 // Adds up what the produce around one probe went through.
-part proofs/exposure
+part proofs/exposure, proofs/stretch
 
 import ./aging { Life, Rate }
-import ./loss { Stretch, costliest_stretch, loss_over, total_loss }
+import ./loss {
+  Stretch, costliest_stretch, excess_is_loss_less_usual, excess_of, is_best_run, is_measured,
+  is_run, loss_over, no_run_exceeds, total_loss,
+}
 import ./minutes {
-  cost_of, count_minutes, has_unknown_minute, is_inside_silence, reading_after, reading_before,
-  loss_between, temperature_at, trip_loss,
+  cost_of, count_minutes, excess_between, is_measured_between, is_true_stretch, is_unbeaten,
+  usual_rate, has_unknown_minute, is_inside_silence, reading_after, reading_before, loss_between,
+  temperature_at, trip_loss,
 }
 import ./product { Product }
 import ./timeline { Span, Trip, cover, follow_readings, is_heard_after, spans_of }
@@ -71,6 +75,13 @@ pub fn exposure_of(readings: Readings, trip: Trip, product: Product) -> Exposure
     }
   }
 
+  // There's a stretch if anything was measured, and none ran further ahead of the probe's average.
+  claim (result.costliest is none) == (result.measured == 0)
+  claim if result.costliest is some(stretch) {
+    is_true_stretch(stretch, readings, trip, product)
+      and is_unbeaten(stretch, readings, trip, product)
+  }
+
   spans = spans_of(readings, trip, product.allowed_gap)
   proof loss_by_minute(spans, readings, trip, product, trip.departed, trip.arrived)
   proof count_by_minute(spans, readings, trip, gap, read => read is not none)
@@ -100,6 +111,16 @@ pub fn exposure_of(readings: Readings, trip: Trip, product: Product) -> Exposure
   temperatures = readings.filter(reading => trip.includes(reading)).map(reading => reading.celsius)
   lost = loss_over(spans, product.aging)
   measured = minutes_where(spans, span => span.celsius is not none)
+  costliest = if measured == 0 {
+    none
+  } else {
+    costliest_stretch(spans, product.aging, average_rate(lost, measured))
+  }
+
+  proof if costliest is some(stretch) {
+    best_run_is_costliest(stretch, spans, average_rate(lost, measured), readings, trip, product)
+  }
+
   Exposure {
     lost,
     measured,
@@ -109,11 +130,7 @@ pub fn exposure_of(readings: Readings, trip: Trip, product: Product) -> Exposure
     longest_silence: longest_silence(spans),
     coldest: temperatures.min(),
     warmest: temperatures.max(),
-    costliest: if measured == 0 {
-      none
-    } else {
-      costliest_stretch(spans, product.aging, average_rate(lost, measured))
-    },
+    costliest: costliest,
   }
 }
 

@@ -1,6 +1,6 @@
 // The shelf life that's lost over spans of time, and the stretch of them that cost the most.
 import ./aging { Life, Rate }
-import ./timeline { Span }
+import ./timeline { Span, cover }
 import ./units { Celsius, Minute }
 
 // In thousandths of a minute.
@@ -31,24 +31,34 @@ pub data Stretch { from: Minute, to: Minute, lost: Life, warmest: Celsius }
 // Finds the unbroken run of measured time that lost the most beyond what it would have at the
 // `usual` rate. Of runs that tie, it takes the longest, and then the earliest.
 pub fn costliest_stretch(spans: [Span], rates: aging.Table, usual: Rate) -> Stretch? {
+  proved require spans.size > 0 and cover(spans, spans[0].from, spans[spans.size - 1].to)
+
+  claim (result is none) == every span in spans { span.celsius is none }
+  claim if result is some(stretch) { is_best_run(stretch, spans, rates, usual) }
+
+  prove every index, span in spans { span.celsius is none or is_measured(spans, index, index + 1) }
   best = try costliest_run(spans, rates, usual)
   run = spans[best.start..best.end]
-  Stretch {
+  proof excess_is_loss_less_usual(run, rates, usual, run[0].from, run[run.size - 1].to)
+  stretch = Stretch {
     from: run[0].from,
     to: run[run.size - 1].to,
     lost: loss_over(run, rates),
     warmest: run.filter_map(span => span.celsius).max() else panic("a run is measured"),
   }
+
+  prove is_run(stretch, spans, rates, best.start, best.end)
+  stretch
 }
 
 // The spans at `start..end`.
 data Run { start: Size, end: Size, minutes: Int, excess: Life }
 
-spec fn is_measured(spans: [Span], start: Int, end: Int) -> Bool {
+pub spec fn is_measured(spans: [Span], start: Int, end: Int) -> Bool {
   0 <= start < end <= spans.size and every index in start..end { spans[index].celsius is not none }
 }
 
-spec fn excess_of(spans: [Span], rates: aging.Table, usual: Rate) -> Int {
+pub spec fn excess_of(spans: [Span], rates: aging.Table, usual: Rate) -> Int {
   spans.sum(span => {
     if span.celsius is some(celsius) {
       (rates.rate_at(celsius).units - usual.units) * (span.to - span.from)
@@ -56,6 +66,60 @@ spec fn excess_of(spans: [Span], rates: aging.Table, usual: Rate) -> Int {
       0
     }
   })
+}
+
+// The stretch has the times, the loss and the highest temperature of the spans at `start..end`.
+pub spec fn is_run(
+  stretch: Stretch,
+  spans: [Span],
+  rates: aging.Table,
+  start: Int,
+  end: Int,
+) -> Bool {
+  is_measured(spans, start, end)
+    and stretch.from == spans[start].from
+    and stretch.to == spans[end - 1].to
+    and stretch.lost.units == total_loss(spans[start..end], rates)
+    and (every index in start..end {
+      spans[index].celsius is some(celsius) and celsius <= stretch.warmest
+    })
+    and any index in start..end { spans[index].celsius == stretch.warmest }
+}
+
+pub spec fn no_run_exceeds(spans: [Span], rates: aging.Table, usual: Rate, bound: Int) -> Bool {
+  every start in 0..spans.size {
+    every end in start + 1..=spans.size {
+      if is_measured(spans, start, end) { excess_of(spans[start..end], rates, usual) <= bound }
+    }
+  }
+}
+
+pub spec fn is_best_run(stretch: Stretch, spans: [Span], rates: aging.Table, usual: Rate) -> Bool {
+  no_run_exceeds(
+    spans,
+    rates,
+    usual,
+    stretch.lost.units - usual.units * (stretch.to - stretch.from),
+  )
+    and any start in 0..spans.size {
+      any end in start + 1..=spans.size { is_run(stretch, spans, rates, start, end) }
+    }
+}
+
+pub proof fn excess_is_loss_less_usual(
+  run: [Span],
+  rates: aging.Table,
+  usual: Rate,
+  from: Int,
+  to: Int,
+) {
+  require cover(run, from, to), every span in run { span.celsius is not none }
+
+  claim excess_of(run, rates, usual) == total_loss(run, rates) - usual.units * (to - from)
+
+  if run.last() is some(last) {
+    excess_is_loss_less_usual(run[..run.size - 1], rates, usual, from, last.from)
+  }
 }
 
 // This is Kadane's algorithm: `current` is the best run that ends at the latest span.

@@ -1,6 +1,7 @@
 // What the claims measure the code against: the rules for each minute of a trip, stated from the
 // readings alone. Nothing here is built, and nothing here knows about spans.
 import ./aging
+import ./loss { Stretch }
 import ./product { Product }
 import ./timeline { Trip }
 import ./units { Celsius, Reading, Readings }
@@ -77,4 +78,69 @@ pub spec fn loss_between(
 
 pub spec fn trip_loss(readings: [Reading], trip: Trip, product: Product) -> Int {
   loss_between(readings, trip, product, trip.departed, trip.arrived)
+}
+
+// The loss in an average measured minute, rounded up.
+pub spec fn usual_rate(readings: [Reading], trip: Trip, product: Product) -> Int {
+  measured = count_minutes(readings, trip, product.allowed_gap, read => read is not none)
+  if measured > 0 { trip_loss(readings, trip, product).ceil_div(measured) } else { 0 }
+}
+
+// How far the loss ran ahead of the usual rate.
+pub spec fn excess_between(
+  readings: [Reading],
+  trip: Trip,
+  product: Product,
+  from: Int,
+  to: Int,
+) -> Int {
+  loss_between(readings, trip, product, from, to)
+    - usual_rate(readings, trip, product) * (to - from)
+}
+
+pub spec fn is_measured_between(
+  readings: [Reading],
+  trip: Trip,
+  allowed_gap: Int,
+  from: Int,
+  to: Int,
+) -> Bool {
+  trip.departed <= from < to <= trip.arrived and every minute in from..to {
+    temperature_at(readings, trip, allowed_gap, minute) is not none
+  }
+}
+
+// The stretch is unbroken, and has the cost and the highest temperature of its own minutes.
+pub spec fn is_true_stretch(
+  stretch: Stretch,
+  readings: [Reading],
+  trip: Trip,
+  product: Product,
+) -> Bool {
+  is_measured_between(readings, trip, product.allowed_gap, stretch.from, stretch.to)
+    and stretch.lost.units == loss_between(readings, trip, product, stretch.from, stretch.to)
+    and (every minute in stretch.from..stretch.to {
+      temperature_at(readings, trip, product.allowed_gap, minute) is some(celsius)
+        and celsius <= stretch.warmest
+    })
+    and any minute in stretch.from..stretch.to {
+      temperature_at(readings, trip, product.allowed_gap, minute) == stretch.warmest
+    }
+}
+
+// No unbroken stretch ran further ahead, whichever minutes it starts and ends on.
+pub spec fn is_unbeaten(
+  stretch: Stretch,
+  readings: [Reading],
+  trip: Trip,
+  product: Product,
+) -> Bool {
+  every from in trip.departed..trip.arrived {
+    every to in from + 1..=trip.arrived {
+      if is_measured_between(readings, trip, product.allowed_gap, from, to) {
+        excess_between(readings, trip, product, from, to)
+          <= excess_between(readings, trip, product, stretch.from, stretch.to)
+      }
+    }
+  }
 }
