@@ -75,6 +75,13 @@ pub fn exposure_of(readings: Readings, trip: Trip, product: Product) -> Exposure
     }
   }
 
+  // And the coldest and the warmest were really read, during the trip.
+  claim every extreme in [result.coldest, result.warmest] {
+    extreme is none or any reading in readings {
+      trip.departed <= reading.at <= trip.arrived and reading.celsius == extreme
+    }
+  }
+
   // There's a stretch if anything was measured, and none ran further ahead of the probe's average.
   claim (result.costliest is none) == (result.measured == 0)
   claim if result.costliest is some(stretch) {

@@ -25,6 +25,11 @@ pub fn describe(load: Load, outcome: Outcome) -> Text {
 }
 
 fn details_of(assessment: Assessment, product: Product) -> List<Text> {
+  // The stretch that's shown is that of the probe that lost the most.
+  claim if assessment.most_aged().exposure.costliest is some(stretch) {
+    result.get(2) == "Costliest stretch: {stretch_text(stretch)}"
+  }
+
   probe = assessment.most_aged()
   is_partial =
     assessment.probes.any(each => each.findings.was_silent or each.findings.was_off_table)

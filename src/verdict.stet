@@ -1,7 +1,7 @@
 // The new verdict on a load, which goes by each of its probes and never by their average.
 import ./exposure { Exposure, exposure_of, trip_loss_grows }
 import ./logger { Dump, MeanVerdict }
-import ./minutes { has_unknown_minute, trip_loss }
+import ./minutes { has_unknown_minute, is_true_stretch, is_unbeaten, trip_loss }
 import ./product { Product }
 import ./timeline { Trip, is_always_heard, is_heard_after }
 import ./units { Readings }
@@ -49,6 +49,12 @@ pub fn assess(dump: Dump, trip: Trip, product: Product) -> Assessment {
   // A load with nothing wrong at any probe passes.
   claim if dump.probes.all(readings => is_sound(readings, trip, product)) {
     result.verdict == :pass
+  }
+
+  // Each of the logger's probes is listed under its own number, with its own figures.
+  claim result.probes.size == dump.probes.size and result.mean_verdict == dump.mean_verdict
+  claim every index, probe in result.probes {
+    probe.number == index + 1 and probe.describes(dump.probes[index], trip, product)
   }
 
   probes = List.filled_by(
@@ -107,10 +113,22 @@ spec fn is_sound(readings: Readings, trip: Trip, product: Product) -> Bool {
     and is_within_table(readings, trip, product)
 }
 
+spec fn Probe.describes(self, readings: Readings, trip: Trip, product: Product) -> Bool {
+  @exposure.lost.units == trip_loss(readings, trip, product)
+    and @findings.lost_too_much == (trip_loss(readings, trip, product) > product.allowed_loss.units)
+    and @findings.was_off_table == (not is_within_table(readings, trip, product))
+    and if @exposure.costliest is some(stretch) {
+      is_true_stretch(stretch, readings, trip, product)
+        and is_unbeaten(stretch, readings, trip, product)
+    } else {
+      @exposure.measured == 0
+    }
+}
+
 fn assess_probe(number: Int, readings: Readings, trip: Trip, product: Product) -> Probe {
   claim if is_always_heard(readings, trip, product.allowed_gap) { not result.findings.was_silent }
   claim result.findings.was_silent == has_unknown_minute(readings, trip, product)
-  claim if is_within_table(readings, trip, product) { not result.findings.was_off_table }
+  claim result.number == number and result.describes(readings, trip, product)
 
   exposure = exposure_of(readings, trip, product)
   findings = Findings {
@@ -135,13 +153,35 @@ fn verdict_on(probes: [Probe]) -> Verdict {
 
 // The probe that speaks for the load.
 pub fn Assessment.most_aged(self) -> Probe {
+  claim @probes.has(result) and every other in @probes { result.outranks(other) }
+
   most_aged_of(@probes) else panic("a logger has a probe")
 }
 
 // If a good average hid a warm spell that mattered, this is the probe where it did the most harm.
 pub fn Assessment.hidden_warm_spell(self, product: Product) -> Probe? {
+  claim (result is not none)
+    == (@mean_verdict.is_accepted and any probe in @probes { is_hurt_by_warmth(probe, product) })
+  claim if result is some(worst) {
+    @probes.has(worst) and is_hurt_by_warmth(worst, product) and every other in @probes {
+      not is_hurt_by_warmth(other, product) or worst.outranks(other)
+    }
+  }
+
   if not @mean_verdict.is_accepted { return none }
   most_aged_of(@probes.filter(probe => probe.suffered_from_warmth(product)))
+}
+
+// It lost more than the other, or lost as much and doesn't come after it.
+spec fn Probe.outranks(self, other: Probe) -> Bool {
+  @exposure.lost > other.exposure.lost
+    or (@exposure.lost == other.exposure.lost and @number <= other.number)
+}
+
+spec fn is_hurt_by_warmth(probe: Probe, product: Product) -> Bool {
+  probe.exposure.warmest is some(warmest)
+    and warmest > product.range_high
+    and (probe.findings.lost_too_much or probe.findings.was_off_table)
 }
 
 // Of probes that tie, this is the first.
