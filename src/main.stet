@@ -49,8 +49,23 @@ fn check_folder(folder: cli.File) {
 
 // A logger that's missing or damaged is one load's problem, so it doesn't end the run.
 fn examine(load: Load, loggers: Path) -> Outcome {
-  // A load is only assessed, and so can only pass, if its logger was read and decoded.
+  // A load is assessed only if its logger was read and decoded, and is otherwise held for review.
   claim if result is :assessed(_) { io.read returned _ and Logger.decode returned _ }
+  claim result.verdict() == :review or Logger.decode returned _
+  claim if Logger.decode returned _ { result is :assessed(_) }
+
+  // It's judged on its own logger, trip and product.
+  claim before io.read(path, _) { loggers.inside(load.logger) == path }
+  claim before Logger.decode(bytes, low, high) {
+    last io.read returned contents
+      and bytes == contents
+      and low == load.product.range_low
+      and high == load.product.range_high
+  }
+
+  claim if result is :assessed(assessment) {
+    any Logger.decode returned dump { assessment == assess(dump, load.trip, load.product) }
+  }
 
   if load.logger.is_empty() { return :unreadable("none is listed") }
   path = loggers.inside(load.logger)
@@ -65,6 +80,17 @@ fn examine(load: Load, loggers: Path) -> Outcome {
 
 // Returns whether every load passed. Only one logger's readings are in memory at a time.
 fn print_report(loads: [Load], loggers: Path) -> Bool {
+  // No load is skipped, whatever came of those before it, unless the output is lost.
+  claim before examine(load, _) {
+    loads.get(examine.calls.size) is some(next) and identical(load, next)
+  }
+
+  claim if succeeds { examine.calls.size == loads.size }
+  claim if fails { io.write_stdout failed _ }
+  claim if succeeds {
+    result == every examine returned outcome { outcome.verdict() == :pass }
+  }
+
   var summary = Summary.new()
   for load in loads {
     outcome = examine(load, loggers)
@@ -81,6 +107,13 @@ fn report_error(exit_code: u8, message: Str) -> u8 {
 }
 
 fn main() -> u8 {
+  // Once the options are read, the exit code is 0 exactly when every load on the list passed.
+  claim if cli.read returned _ { (result == 0) == (print_report returned true) }
+  claim if print_report returned false { result == 1 }
+  claim before print_report(loads, _) {
+    last read_loads returned listed and identical(loads, listed)
+  }
+
   options = cli.read<Options>("shelf-life") catch e { return cli.report(e) }
   loads = read_loads(options) catch e { return report_error(2, e.message) }
   check_folder(options.loggers) catch e { return report_error(2, e.message) }

@@ -17,6 +17,7 @@ fn with_loads(loggers: [Str], scene: fn()) {
     write_file("products.csv", products_header + berries_row)
     write_file("loads.csv", loads_header + rows.join(""))
     write_file("dumps/cold", half_hourly_dump([0, 0, 0, 0, 0]))
+    write_file("dumps/cool", half_hourly_dump([20, 20, 20, 20, 20]))
     write_file("dumps/spell", half_hourly_dump([0, 0, 200, 0, 0]))
     write_file("dumps/died", half_hourly_dump([0, 0, 0]))
     write_file("dumps/torn", half_hourly_dump([0, 0, 0, 0, 0])[..20])
@@ -38,6 +39,14 @@ test "the exit code is 0 only if every load passes" with scenarios {
   )
 
   with_loads([logger], () => expect_lines(run_command(arguments), exit_code, [heading]))
+}
+
+test "one load that doesn't pass sets the exit code, wherever it's listed" with scenarios {
+  var loggers: List<Str> = ["cold", "cool"]
+  loggers.insert(each(0..=2), each("spell", "died", "torn", "lost"))
+  with_loads(loggers, () => {
+    expect_lines(run_command(arguments), 1, ["L-cold (berries): PASS", "L-cool (berries): PASS"])
+  })
 }
 
 test "the report ends with the loads that hid a warm spell" with scenarios {

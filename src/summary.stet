@@ -12,6 +12,8 @@ pub type Summary { counts: Map<(OldVerdict, Verdict), Int>, hidden_spells: List<
 pub fn Summary.new() -> Summary { Summary { counts: Map(), hidden_spells: [] } }
 
 pub fn Summary.add(edit self, load: Load, outcome: Outcome) {
+  claim @all_passed() == ((old self).all_passed() and outcome.verdict() == :pass)
+
   @counts.increment((old_verdict(outcome), outcome.verdict()))
   if hidden_spell(load, outcome) is some(line) { @hidden_spells.push(line) }
 }
