@@ -6,7 +6,8 @@ pub type Life = Decimal(3)
 
 // The shelf life that's lost in one minute. It can't be negative, so nothing gives life back. The
 // upper limit is what lets the longest trip's loss fit in a Life.
-pub type Rate = Life where 0 <= it <= 1_000_000
+pub type Rate = Life where 0 <= it <= highest_rate
+pub const highest_rate: Life = 1_000_000
 
 pub data Row { celsius: Celsius, rate: Rate }
 

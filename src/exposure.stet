@@ -12,7 +12,7 @@ import ./minutes {
   temperature_at, trip_loss,
 }
 import ./product { Product }
-import ./timeline { Span, Trip, cover, follow_readings, is_heard_after, spans_of }
+import ./timeline { Span, Trip, are_consecutive, cover, follow_readings, is_heard_after, spans_of }
 import ./units { Celsius, Minutes, Reading, Readings }
 
 pub data Exposure {
@@ -28,6 +28,8 @@ pub data Exposure {
 }
 
 pub fn exposure_of(readings: Readings, trip: Trip, product: Product) -> Exposure {
+  claim never panics
+
   // Every minute is either measured or unknown.
   claim result.measured + result.unknown == trip.arrived - trip.departed
 
@@ -118,6 +120,7 @@ pub fn exposure_of(readings: Readings, trip: Trip, product: Product) -> Exposure
   temperatures = readings.filter(reading => trip.includes(reading)).map(reading => reading.celsius)
   lost = loss_over(spans, product.aging)
   measured = minutes_where(spans, span => span.celsius is not none)
+  proof loss_is_at_most(spans, product.aging, aging.highest_rate.units)
   costliest = if measured == 0 {
     none
   } else {
@@ -168,6 +171,9 @@ fn average_rate(lost: Life, measured: Minutes) -> Rate {
 }
 
 fn minutes_where(spans: [Span], counts: fn(Span) -> Bool) -> Minutes {
+  proved require are_consecutive(spans)
+
+  proof minutes_fit(spans, counts)
   spans.sum(span => if counts(span) { Int(span.minutes()) } else { 0 })
 }
 

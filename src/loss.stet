@@ -1,6 +1,6 @@
 // The shelf life that's lost over spans of time, and the stretch of them that cost the most.
 import ./aging { Life, Rate }
-import ./timeline { Span, cover }
+import ./timeline { Span, are_consecutive, cover }
 import ./units { Celsius, Minute }
 
 // In thousandths of a minute.
@@ -15,11 +15,18 @@ pub spec fn total_loss(spans: [Span], rates: aging.Table) -> Int {
 }
 
 pub fn loss_over(spans: [Span], rates: aging.Table) -> Life {
+  proved require are_consecutive(spans)
+
+  claim never panics
   claim result.units == total_loss(spans, rates)
   claim every count in 0..=spans.size { total_loss(spans[..count], rates) <= result.units }
 
   var lost: Life = 0
-  for span in spans {
+  for index, span in spans {
+    invariant 0
+      <= lost.units
+      <= aging.highest_rate.units * (if index == 0 { 0 } else { spans[index - 1].to })
+
     if span.celsius is some(celsius) { lost += rates.rate_at(celsius) * span.minutes() }
   }
 
@@ -31,7 +38,7 @@ pub data Stretch { from: Minute, to: Minute, lost: Life, warmest: Celsius }
 // Finds the unbroken run of measured time that lost the most beyond what it would have at the
 // `usual` rate. Of runs that tie, it takes the longest, and then the earliest.
 pub fn costliest_stretch(spans: [Span], rates: aging.Table, usual: Rate) -> Stretch? {
-  proved require spans.size > 0 and cover(spans, spans[0].from, spans[spans.size - 1].to)
+  proved require are_consecutive(spans)
 
   claim (result is none) == every span in spans { span.celsius is none }
   claim if result is some(stretch) { is_best_run(stretch, spans, rates, usual) }
@@ -124,6 +131,9 @@ pub proof fn excess_is_loss_less_usual(
 
 // This is Kadane's algorithm: `current` is the best run that ends at the latest span.
 fn costliest_run(spans: [Span], rates: aging.Table, usual: Rate) -> Run? {
+  proved require are_consecutive(spans)
+
+  claim never panics
   claim if result is some(run) { is_measured(spans, run.start, run.end) }
   claim every start in 0..spans.size {
     every end in start + 1..=spans.size {
@@ -160,6 +170,12 @@ fn costliest_run(spans: [Span], rates: aging.Table, usual: Rate) -> Run? {
           best is some(run) and excess_of(spans[start..end], rates, usual) <= run.excess.units
         }
       }
+    }
+
+    // Nothing overflows, since a run is no longer than the clock has counted.
+    invariant if current is some(run) {
+      0 <= run.minutes <= spans[index - 1].to
+        and run.excess.units.abs() <= aging.highest_rate.units * run.minutes
     }
 
     celsius = span.celsius else {

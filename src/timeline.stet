@@ -24,6 +24,10 @@ pub spec fn cover(spans: [Span], from: Int, to: Int) -> Bool {
     and every index in 1..spans.size { spans[index - 1].to == spans[index].from }
 }
 
+pub spec fn are_consecutive(spans: [Span]) -> Bool {
+  spans.size > 0 and cover(spans, spans[0].from, spans[spans.size - 1].to)
+}
+
 // Something was read in the `allowed_gap` minutes that follow `minute`.
 pub spec fn is_heard_after(readings: [Reading], minute: Int, allowed_gap: Int) -> Bool {
   any reading in readings { minute < reading.at <= minute + allowed_gap }

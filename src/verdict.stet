@@ -27,6 +27,9 @@ pub fn Outcome.verdict(self) -> Verdict {
 }
 
 pub fn assess(dump: Dump, trip: Trip, product: Product) -> Assessment {
+  // No dump can stop the run by an overflow or a bad index, and so hold up the loads after it.
+  claim never panics
+
   // A load is rejected exactly when some probe froze or lost more than is allowed.
   claim (result.verdict == :reject)
     == any readings in dump.probes { is_harmed(readings, trip, product) }

@@ -135,3 +135,16 @@ proof fn minute_never_gets_cheaper(
     }
   }
 }
+
+// Spans that follow each other can't add up to more minutes than a clock can count.
+proof fn minutes_fit(spans: [Span], counts: fn(Span) -> Bool) {
+  require are_consecutive(spans)
+
+  claim every count in 1..=spans.size {
+    0
+      <= spans[..count].sum(span => if counts(span) { Int(span.minutes()) } else { 0 })
+      <= spans[count - 1].to
+  }
+
+  if spans.size > 1 { minutes_fit(spans[..spans.size - 1], counts) }
+}
