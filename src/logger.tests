@@ -42,3 +42,18 @@ test "each kind of damage is named" {
   expect Logger.decode(concat([good[..14], [21], good[15..]]), 0, 4) fails :bad_checksum
   expect Logger.decode(dump_of(1, [(5, [20]), (each(4, 5), [20])]), 0, 4) fails :out_of_order
 }
+
+test "the old verdict averages every reading of every probe" (pairs: List<(i16, i16)>) {
+  records =
+    List.filled_by(pairs.size, index => (index, List.filled(1, pairs[index].0) + [pairs[index].1]))
+  judged = Logger.decode(dump_of(2, records), 0, 4).mean_verdict
+
+  readings = records.flat_map(record => record.1).filter(tenths => tenths != no_reading)
+  total = readings.sum(tenths => Int(tenths))
+  if readings.is_empty() {
+    expect judged == MeanVerdict { mean: none, is_accepted: false }
+  } else {
+    tenths = (F64(total) / F64(readings.size)).round().to_int() else panic("a mean is finite")
+    expect judged == MeanVerdict { mean: Degrees.units(tenths), is_accepted: 0 <= tenths <= 40 }
+  }
+}
