@@ -118,18 +118,14 @@ proof fn minute_never_gets_cheaper(
   claim cost_of(temperature_at(readings, sooner, product.allowed_gap, minute), product.aging)
     <= cost_of(temperature_at(readings, later, product.allowed_gap, minute), product.aging)
 
-  prove reading_before(readings, sooner, minute) == reading_before(readings, later, minute)
-
   if reading_after(readings, sooner, minute) is some(next) {
     prove reading_after(readings, later, minute) == next
   } else {
-    prove reading_before(readings, later, minute) == reading_before(readings, later, sooner.arrived)
+    // A minute after the sooner trip's last reading is between the same readings as its arrival.
     prove reading_after(readings, later, minute) == reading_after(readings, later, sooner.arrived)
   }
 
   if temperature_at(readings, sooner, product.allowed_gap, minute) is some(first) {
-    prove temperature_at(readings, later, product.allowed_gap, minute) is some(second)
-      and first <= second
     if temperature_at(readings, later, product.allowed_gap, minute) is some(second) {
       aging.warmer_is_never_slower(product.aging, first, second)
     }

@@ -174,7 +174,6 @@ proof fn some_span_is_usual(
       and excess_of(spans[index..index + 1], product.aging, usual) >= 0
   } else {
     loss_is_at_most(spans, product.aging, usual.units - 1)
-    prove count_minutes(readings, trip, product.allowed_gap, read => read is not none) > 0
     prove false
   }
 }
@@ -203,8 +202,6 @@ proof fn excess_splits(
   claim excess_between(readings, trip, product, from, to)
     == excess_between(readings, trip, product, from, middle)
       + excess_between(readings, trip, product, middle, to)
-
-  range_list_join(from, middle, to)
 }
 
 // The excess from the departure up to `moment`.
@@ -260,10 +257,11 @@ proof fn runs_bound_stretches(
 
   spans_are_in_order(spans, trip.departed, trip.arrived)
   minute_has_span(spans, trip.departed, trip.arrived, from)
+
+  // The stretch's last minute is in a span too.
   minute_has_span(spans, trip.departed, trip.arrived, to - 1)
   first = span_at(spans, from)
   last = span_at(spans, to - 1)
-  prove first <= last
   prove every index in first..=last { spans[index].celsius is not none } by {
     prove spans[index].celsius
       == temperature_at(readings, trip, product.allowed_gap, max(from, spans[index].from))
@@ -284,7 +282,6 @@ proof fn runs_bound_stretches(
 
   end = if cost_of(spans[last].celsius, product.aging) >= usual.units { last + 1 } else { last }
   if start < end {
-    prove is_measured(spans, start, end)
     run_by_minute(spans, usual, readings, trip, product, start, end)
     excess_splits(readings, trip, product, trip.departed, spans[start].from, spans[end - 1].to)
   }

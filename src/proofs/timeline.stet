@@ -24,11 +24,13 @@ proof fn neighbors_decide(
 
   claim follow_readings(spans_between(first, second, allowed_gap), readings, trip, allowed_gap)
 
+  // The first mark is the reading before each minute,
   prove every minute in first.at..second.at {
     before = reading_before(readings, trip, minute)
     before?.celsius == first.celsius and (before?.at else trip.departed) == first.at
   }
 
+  // and the second is the reading after it.
   prove every minute in first.at..second.at {
     after = reading_after(readings, trip, minute)
     after?.celsius == second.celsius and (after?.at else trip.arrived) == second.at
