@@ -7,9 +7,9 @@ import ./loss {
   is_run, loss_over, no_run_exceeds, total_loss,
 }
 import ./minutes {
-  cost_of, count_minutes, excess_between, is_measured_between, is_true_stretch, is_unbeaten,
-  usual_rate, has_unknown_minute, is_inside_silence, reading_after, reading_before, loss_between,
-  temperature_at, trip_loss,
+  cost_of, count_minutes, excess_between, has_unknown_minute, is_frozen, is_inside_silence,
+  is_measured_between, is_true_stretch, is_unbeaten, is_warm, loss_between, reading_after,
+  reading_before, temperature_at, trip_loss, usual_rate,
 }
 import ./product { Product }
 import ./timeline { Span, Trip, are_consecutive, cover, follow_readings, is_heard_after, spans_of }
@@ -27,31 +27,25 @@ pub data Exposure {
   costliest: Stretch?,  // There's none if nothing was measured.
 }
 
+// Each total is what the readings give, taken one minute at a time.
+pub spec fn Exposure.adds_up(self, readings: Readings, trip: Trip, product: Product) -> Bool {
+  gap = product.allowed_gap
+  @lost.units == trip_loss(readings, trip, product)
+    and @measured == count_minutes(readings, trip, gap, read => read is not none)
+    and @unknown == count_minutes(readings, trip, gap, read => read is none)
+    and @warm == count_minutes(readings, trip, gap, read => is_warm(read, product))
+    and @frozen == count_minutes(readings, trip, gap, read => is_frozen(read, product))
+}
+
 pub fn exposure_of(readings: Readings, trip: Trip, product: Product) -> Exposure {
   claim never panics
 
   // Every minute is either measured or unknown.
   claim result.measured + result.unknown == trip.arrived - trip.departed
 
-  // Each total is what the readings give, taken one minute at a time.
-  spec gap = product.allowed_gap
-  claim result.lost.units == trip_loss(readings, trip, product)
-  claim result.measured == count_minutes(readings, trip, gap, read => read is not none)
-  claim result.unknown == count_minutes(readings, trip, gap, read => read is none)
-  claim result.warm == count_minutes(
-    readings,
-    trip,
-    gap,
-    read => read is some(celsius) and celsius > product.range_high,
-  )
-  claim result.frozen == count_minutes(
-    readings,
-    trip,
-    gap,
-    read => read is some(celsius) and celsius <= product.freezes_at,
-  )
+  claim result.adds_up(readings, trip, product)
 
-  // Nothing that comes later, however cold, gives back what was lost by some point in the trip.
+  // No span takes anything off the loss. loss_is_never_given_back compares two arrivals.
   spec timeline = spans_of(readings, trip, product.allowed_gap)
   claim every count in 0..=timeline.size {
     total_loss(timeline[..count], product.aging) <= result.lost.units
@@ -92,31 +86,7 @@ pub fn exposure_of(readings: Readings, trip: Trip, product: Product) -> Exposure
   }
 
   spans = spans_of(readings, trip, product.allowed_gap)
-  proof loss_by_minute(spans, readings, trip, product, trip.departed, trip.arrived)
-  proof count_by_minute(spans, readings, trip, gap, read => read is not none)
-  proof count_by_minute(spans, readings, trip, gap, read => read is none)
-  proof count_by_minute(
-    spans,
-    readings,
-    trip,
-    gap,
-    read => read is some(celsius) and celsius > product.range_high,
-  )
-  proof count_by_minute(
-    spans,
-    readings,
-    trip,
-    gap,
-    read => read is some(celsius) and celsius <= product.freezes_at,
-  )
-  proof count_range(
-    range_list(trip.departed, trip.arrived),
-    minute => temperature_at(readings, trip, gap, minute) is none,
-  )
-  prove every minute in trip.departed..trip.arrived {
-    range_list(trip.departed, trip.arrived)[minute - trip.departed] == minute
-  }
-
+  proof totals_by_minute(spans, readings, trip, product)
   temperatures = readings.filter(reading => trip.includes(reading)).map(reading => reading.celsius)
   lost = loss_over(spans, product.aging)
   measured = minutes_where(spans, span => span.celsius is not none)
@@ -140,7 +110,7 @@ pub fn exposure_of(readings: Readings, trip: Trip, product: Product) -> Exposure
     longest_silence: longest_silence(spans),
     coldest: temperatures.min(),
     warmest: temperatures.max(),
-    costliest: costliest,
+    costliest,
   }
 }
 

@@ -52,6 +52,7 @@ fn examine(load: Load, loggers: Path) -> Outcome {
   // A load is assessed only if its logger was read and decoded, and is otherwise held for review.
   claim if result is :assessed(_) { io.read returned _ and Logger.decode returned _ }
   claim result.verdict() == :review or Logger.decode returned _
+  claim after io.read(_, _) returned _ { Logger.decode called }
   claim if Logger.decode returned _ { result is :assessed(_) }
 
   // It's judged on its own logger, trip and product.

@@ -48,6 +48,14 @@ pub spec fn is_inside_silence(
     and every reading in readings { reading.at != moment }
 }
 
+pub spec fn is_warm(temperature: Celsius?, product: Product) -> Bool {
+  temperature is some(celsius) and celsius > product.range_high
+}
+
+pub spec fn is_frozen(temperature: Celsius?, product: Product) -> Bool {
+  temperature is some(celsius) and celsius <= product.freezes_at
+}
+
 // How many of the trip's minutes have a temperature that `counts`.
 pub spec fn count_minutes(
   readings: [Reading],

@@ -1,7 +1,7 @@
 // The new verdict on a load, which goes by each of its probes and never by their average.
 import ./exposure { Exposure, exposure_of, trip_loss_grows }
 import ./logger { Dump, MeanVerdict }
-import ./minutes { has_unknown_minute, is_true_stretch, is_unbeaten, trip_loss }
+import ./minutes { has_unknown_minute, is_true_stretch, is_unbeaten, is_warm, trip_loss }
 import ./product { Product }
 import ./timeline { Trip, is_always_heard, is_heard_after }
 import ./units { Readings }
@@ -117,7 +117,12 @@ spec fn is_sound(readings: Readings, trip: Trip, product: Product) -> Bool {
 }
 
 spec fn Probe.describes(self, readings: Readings, trip: Trip, product: Product) -> Bool {
-  @exposure.lost.units == trip_loss(readings, trip, product)
+  has_warm_reading = readings.any(
+    reading => trip.departed <= reading.at <= trip.arrived and reading.celsius > product.range_high
+  )
+  @exposure.adds_up(readings, trip, product)
+    and @exposure.measured + @exposure.unknown == trip.arrived - trip.departed
+    and is_warm(@exposure.warmest, product) == has_warm_reading
     and @findings.lost_too_much == (trip_loss(readings, trip, product) > product.allowed_loss.units)
     and @findings.was_off_table == (not is_within_table(readings, trip, product))
     and if @exposure.costliest is some(stretch) {
@@ -182,8 +187,7 @@ spec fn Probe.outranks(self, other: Probe) -> Bool {
 }
 
 spec fn is_hurt_by_warmth(probe: Probe, product: Product) -> Bool {
-  probe.exposure.warmest is some(warmest)
-    and warmest > product.range_high
+  is_warm(probe.exposure.warmest, product)
     and (probe.findings.lost_too_much or probe.findings.was_off_table)
 }
 

@@ -51,6 +51,10 @@ proof fn loss_by_minute(
   )
 }
 
+spec fn count_in_spans(spans: [Span], counts: fn(Celsius?) -> Bool) -> Int {
+  spans.sum(span => if counts(span.celsius) { span.to - span.from } else { 0 })
+}
+
 proof fn count_by_minute(
   spans: [Span],
   readings: [Reading],
@@ -61,8 +65,7 @@ proof fn count_by_minute(
   require cover(spans, trip.departed, trip.arrived),
     follow_readings(spans, readings, trip, allowed_gap)
 
-  claim spans.sum(span => if counts(span.celsius) { span.to - span.from } else { 0 })
-    == count_minutes(readings, trip, allowed_gap, counts)
+  claim count_in_spans(spans, counts) == count_minutes(readings, trip, allowed_gap, counts)
 
   sum_by_minute(
     spans,
@@ -73,6 +76,36 @@ proof fn count_by_minute(
     trip.arrived,
     temperature => if counts(temperature) { 1 } else { 0 },
   )
+}
+
+proof fn totals_by_minute(spans: [Span], readings: Readings, trip: Trip, product: Product) {
+  spec gap = product.allowed_gap
+
+  require cover(spans, trip.departed, trip.arrived), follow_readings(spans, readings, trip, gap)
+
+  claim total_loss(spans, product.aging) == trip_loss(readings, trip, product)
+  claim count_in_spans(spans, read => read is not none)
+    == count_minutes(readings, trip, gap, read => read is not none)
+  claim count_in_spans(spans, read => read is none)
+    == count_minutes(readings, trip, gap, read => read is none)
+  claim count_in_spans(spans, read => is_warm(read, product))
+    == count_minutes(readings, trip, gap, read => is_warm(read, product))
+  claim count_in_spans(spans, read => is_frozen(read, product))
+    == count_minutes(readings, trip, gap, read => is_frozen(read, product))
+  claim (count_minutes(readings, trip, gap, read => read is none) > 0)
+    == has_unknown_minute(readings, trip, product)
+
+  loss_by_minute(spans, readings, trip, product, trip.departed, trip.arrived)
+  count_by_minute(spans, readings, trip, gap, read => read is not none)
+  count_by_minute(spans, readings, trip, gap, read => read is none)
+  count_by_minute(spans, readings, trip, gap, read => is_warm(read, product))
+  count_by_minute(spans, readings, trip, gap, read => is_frozen(read, product))
+
+  all_minutes = range_list(trip.departed, trip.arrived)
+  count_range(all_minutes, minute => temperature_at(readings, trip, gap, minute) is none)
+  prove every minute in trip.departed..trip.arrived {
+    all_minutes[minute - trip.departed] == minute
+  }
 }
 
 pub proof fn trip_loss_grows(readings: Readings, sooner: Trip, later: Trip, product: Product) {
