@@ -102,7 +102,6 @@ proof fn totals_by_minute(spans: [Span], readings: Readings, trip: Trip, product
   count_by_minute(spans, readings, trip, gap, read => is_frozen(read, product))
 
   all_minutes = range_list(trip.departed, trip.arrived)
-  count_range(all_minutes, minute => temperature_at(readings, trip, gap, minute) is none)
   prove every minute in trip.departed..trip.arrived {
     all_minutes[minute - trip.departed] == minute
   }

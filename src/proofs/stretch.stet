@@ -174,7 +174,7 @@ proof fn some_span_is_usual(
       and excess_of(spans[index..index + 1], product.aging, usual) >= 0
   } else {
     loss_is_at_most(spans, product.aging, usual.units - 1)
-    prove false
+    prove false  // The average would be below the usual rate by a whole thousandth.
   }
 }
 
