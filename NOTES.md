@@ -37,12 +37,14 @@
 - Temperatures have at most one decimal place. Rates have three, and run from 0 to 1,000,000.
 - Readings from outside the trip are left out of the new verdict. The old one still averages the whole
   dump, across all probes, and rounds to a tenth before it compares.
-- A minute that's equally near two readings takes the earlier one.
+- A minute that's equally near two readings takes the earlier one. Before a probe's first reading
+  of the trip, and after its last, a minute takes that reading, unless the gap is too long.
 - A probe with no readings from the trip is all unknown, even if the trip is shorter than the gap.
 - A minute that's partly in a trip counts as in it. A trip can't start before 1970.
 - The report shows times in UTC, and rounds losses up to a whole minute.
 - A stretch's average rate is rounded up to a thousandth. Of stretches that tie, the longest is shown,
   and then the earliest. Of probes that tie, the first is.
+- A logger's name can't have `.` or `..` as a part. If it does, that logger is unreadable.
 - A dump with any damage is unreadable as a whole, and has no old verdict.
 - A mistake in a CSV file stops the run before any verdict. That includes a load or a product that's
   listed twice, an unknown product, a product with no table and a table with no product.

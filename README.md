@@ -51,24 +51,49 @@ average rate, at the probe that lost the most. [NOTES.md](NOTES.md) has the fine
 questions that the brief leaves open.
 
 ## What's proved
-These hold for any readings that the decoder returns.
-- A probe's loss at the end of a trip is at least its loss at any point on the way, so cold gives
-  nothing back. A warmer temperature never has a lower rate, and a table's own rows are used exactly.
-- For each probe, every minute of the trip is in exactly one span of time, and the measured and
-  unknown minutes add up to the trip's length.
-- A load never passes if a probe was silent for longer than the allowed gap, or read warmer than
-  its table goes.
-- A load is rejected exactly when a probe read freezing during the trip, or lost more than is
-  allowed. It passes if every probe has readings from the trip and none of these things happened.
-- A load is only assessed if its logger was read and decoded.
-- The search for the costliest stretch finds a run of measured spans that no other run beats.
+These hold for any readings that the decoder returns, and any table, limits and trip. The claims
+measure the code against [src/minutes.stet](src/minutes.stet), which states the rules for each minute
+from the readings alone.
+- **Cold gives nothing back.** With the same readings, a later arrival never shows a lower loss at a
+  probe, unless the earlier arrival falls inside a silence that goes on past the allowed gap. All of
+  that silence is unknown, so its first minutes no longer count. Even then, a load that would have
+  been rejected earlier never passes.
+- **Every minute counts.** For each probe, the measured and unknown minutes add up to the trip's
+  length. Each minute is unknown, or takes its temperature, as described above. The loss is the sum of
+  those minutes' rates, and the warm and frozen minutes are counted from them.
+- **Rates follow the table.** A rate is a row's own, or the straight line between two rows rounded up,
+  or past either end the nearest row's. A warmer temperature never has a lower one.
+- **Doubt never passes.** A load never passes if a probe was silent for longer than the allowed gap,
+  has any unknown minute, or read warmer than its table goes. If its logger wasn't read and decoded,
+  it's held for review.
+- **Harm is rejected.** A decoded load is rejected exactly when a probe read freezing during the trip,
+  or lost more than is allowed. It passes if every probe has readings from the trip and none of these
+  things happened.
+- **The stretch is the costliest.** The report's line for it comes from the probe that lost the most,
+  or the first of those that tie. Its cost and highest temperature are those of its own minutes, which
+  are all measured. No other such stretch ran further ahead of that probe's average, whichever minutes
+  it starts and ends on.
+- **Hidden warm spells.** A decoded load counts as hiding one exactly when the old verdict accepted
+  it, and a probe that read warm lost too much or read past the table. The one that lost the most is
+  picked.
+- **The exit code.** Once the options are accepted, it's 0 exactly when the whole report was written
+  and every load passed. (`--help` exits with 0 too.) Each load that was read from the list is judged
+  once, on its own logger, trip and product, and an unreadable logger skips no other load. Judging a
+  decoded dump can't overflow or panic, though it could run out of memory.
+
+The proofs start from what the CSV readers and the C module return, and stop at the verdicts and
+figures. How those are written out is only tested.
+
+## What's checked at run time
+- The readings that the C module returns are in range and in time order, and there's at least one
+  probe. If they weren't, or if the module crashed, the run would end.
 
 ## What's only tested
-- Which reading each minute takes, the rates between a table's rows, the warm and frozen minutes, and
-  the stretch's average, times and cost. They're compared with a plain minute-by-minute model.
-- The C module and the old verdict. As the program runs, it also checks that the decoded readings are
-  in range and in time order.
-- Reading the CSV files, holding an unreadable logger's load for review, choosing which probe and
-  which hidden warm spells to show, the report's text and the exit codes.
+- Which of two equally costly stretches is shown. That's compared with a plain minute-by-minute model,
+  as are the totals and verdicts, on generated dumps, tables, gaps and limits.
+- The C module, also under sanitizers, and the old verdict.
+- Reading the CSV files, rounding a trip to whole minutes, and finding and opening each logger's file.
+- The report's text, with its reasons and longest silences, the summary's counts and list, and the
+  exit codes 2 and 3.
 - Size. A year of four probes that read every minute takes about 0.3 s and 90 MB. Memory grows with
   the largest dump, by 35 to 140 bytes a reading.
