@@ -1,5 +1,6 @@
 #!/usr/bin/env python3
-"""Runs the built program, $PROGRAM, on a long trip, on a wide logger and on a large fleet."""
+"""Runs the built program, $PROGRAM, on a long trip, a wide logger, a large fleet and dumps that
+don't fit in memory."""
 import os
 import struct
 import subprocess
@@ -18,15 +19,17 @@ def write_dump(name, probe_count, minutes, warm_minutes):
     Path("dumps", name).write_bytes(contents + struct.pack("<I", zlib.crc32(contents)))
 
 
-def check(loads, expected_lines):
+def check(loads, expected_lines, expected_error="", **settings):
     rows = "".join(
         f"L{number},berries,1970-01-01T00:00:00Z,{arrived}T00:00:00Z,{logger}\n"
         for number, (arrived, logger) in enumerate(loads)
     )
     Path("loads.csv").write_text("load,product,departed,arrived,logger\n" + rows)
     arguments = "loads.csv --products products.csv --aging aging.csv --loggers dumps".split()
-    run = subprocess.run([os.environ["PROGRAM"], *arguments], capture_output=True, text=True)
-    assert (run.returncode, run.stderr) == (1, ""), (run.returncode, run.stderr)
+    command = [os.environ["PROGRAM"], *arguments]
+    run = subprocess.run(command, capture_output=True, text=True, env=os.environ | settings)
+    assert run.returncode == 1, (run.returncode, run.stderr)
+    assert expected_error in run.stderr if expected_error else run.stderr == "", run.stderr
     lines = [line.strip() for line in run.stdout.splitlines()]
     for line in expected_lines:
         assert line in lines, (line, lines[:8])
@@ -54,3 +57,32 @@ check([("1970-01-02", "day")] * 5000, ["Loads that hid a warm spell behind a goo
 
 # A mistyped year makes a trip of four billion minutes, which mustn't be walked one at a time.
 check([("9999-01-01", "day")], ["Shelf life used: at least 31h59m at probe 2, of 30h00m allowed"])
+
+UNREADABLE = "The logger can't be read, so the whole trip is unknown"
+ONLY_THE_FIRST_IS_HELD = [
+    "L0 (berries): REVIEW",
+    "L1 (berries): REJECT",
+    "Loads that hid a warm spell behind a good average: 1",
+]
+
+# This file is all one hole, so it takes no room on the disk.
+with open("dumps/terabyte", "wb") as file:
+    file.truncate(1 << 40)
+try:
+    check(
+        [("1970-01-02", "terabyte"), ("1970-01-02", "day")],
+        [f"{UNREADABLE}: terabyte: there isn't enough memory for it", *ONLY_THE_FIRST_IS_HELD],
+        "over a memory limit",
+        STET_MEMORY="1G",
+    )
+finally:
+    os.remove("dumps/terabyte")
+
+# The C module really crashes here, since ten million readings don't fit in its process.
+write_dump("month", 255, 28 * 1440, SPELL)
+check(
+    [("1970-01-29", "month"), ("1970-01-02", "day")],
+    [f"{UNREADABLE}: month: decoding it crashed", *ONLY_THE_FIRST_IS_HELD],
+    "the library's process ended",
+    STET_FOREIGN_MB="128",
+)
