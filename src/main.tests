@@ -1,7 +1,10 @@
 // These tests run the real main, and the real C module, on a simulated machine.
+import sim
 import server/scenarios { CommandResult, run_command, start_command, write_file }
 import ./dumps { dump_of }
 import ./fixtures { aging_csv, berries_row, loads_header, products_header }
+import ./logger { Damage, Dump }
+import ./units { Celsius }
 
 const arguments = "loads.csv --products products.csv --aging aging.csv --loggers dumps"
 
@@ -21,6 +24,7 @@ fn with_loads(loggers: [Str], scene: fn()) {
     write_file("dumps/spell", half_hourly_dump([0, 0, 200, 0, 0]))
     write_file("dumps/died", half_hourly_dump([0, 0, 0]))
     write_file("dumps/torn", half_hourly_dump([0, 0, 0, 0, 0])[..20])
+    write_file("dumps/fatal", "fatal")
     write_file("outside", half_hourly_dump([0, 0, 0, 0, 0]))
     scene()
   })
@@ -72,6 +76,46 @@ test "a logger that can't be read holds its own load, and no other" with scenari
       "  The logger can't be read, so the whole trip is unknown: {reason}",
       "L-cold (berries): PASS",
     ])
+  })
+}
+
+// This is the real C module, except that one dump crashes it.
+type FragileLogger {}
+
+FragileLogger is Logger {
+  fn decode(self, bytes: [u8], low: Celsius, high: Celsius) -> Dump fails Damage {
+    if bytes == "fatal" { panic("the C module crashed") }
+    Logger.decode(bytes, low, high)
+  }
+}
+
+table LoggerFile | verdict: Str {
+  cold           | "PASS"
+  spell          | "REJECT"
+  died           | "REVIEW"
+  torn           | "REVIEW"
+  lost           | "REVIEW"
+  fatal          | "REVIEW"
+}
+
+type Fleet = List<LoggerFile> where it.size <= 6
+
+test "each load gets its own verdict, whatever the other loggers do" (fleet: Fleet)
+    with scenarios, Logger = FragileLogger {} {
+  sim.allow_panics(fleet.count(file => file == :fatal))
+  with_loads([], () => {
+    var rows = Text(loads_header), expected = List<Text>()
+    for index, file in fleet {
+      rows.add("L{index},berries,1970-01-01T00:00:00Z,1970-01-01T02:00:00Z,{file.name}\n")
+      expected.push("L{index} (berries): {file.verdict}")
+    }
+
+    write_file("loads.csv", rows)
+    result = run_command(arguments)
+    expect result.exit_code == if fleet.all(file => file == :cold) { 0 } else { 1 }
+    expect result.stdout.lines().filter(line => line.contains("(berries)")).join("\n")
+      == expected.join("\n")
+    expect result.stdout.lines().has("Verdicts compared:")
   })
 }
 
