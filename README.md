@@ -79,19 +79,20 @@ from the readings alone.
 - **The exit code.** Once the options are accepted, it's 0 exactly when the whole report was written
   and every load passed. (`--help` exits with 0 too.) Each load that was read from the list is judged
   once, on its own logger, trip and product, and an unreadable logger skips no other load. Judging a
-  decoded dump can't overflow or panic, though it could run out of memory.
+  decoded dump can't overflow or panic. If it runs out of memory, the load is held for review.
 
 The proofs start from what the CSV readers and the C module return, and stop at the verdicts and
 figures. How those are written out is only tested.
 
 ## What's checked at run time
 - The readings that the C module returns are in range and in time order, and there's at least one
-  probe. If they weren't, or if the module crashed, the run would end.
+  probe. If they weren't, that load would be held for review, as it is when the module crashes.
 
 ## What's only tested
 - Which of two equally costly stretches is shown. That's compared with a plain minute-by-minute model,
   as are the totals and verdicts, on generated dumps, tables, gaps and limits.
 - The C module, also under sanitizers, and the old verdict.
+- That the run goes on after a dump has crashed the C module or been refused memory.
 - Reading the CSV files, rounding a trip to whole minutes, and finding and opening each logger's file.
 - The report's text, with its reasons and longest silences, the summary's counts and list, and the
   exit codes 2 and 3.

@@ -4,6 +4,7 @@
 import cli
 import io
 import system
+import tasks
 import ./catalog
 import ./logger { Logger }
 import ./manifest { Load }
@@ -47,8 +48,24 @@ fn check_folder(folder: cli.File) {
   if stat?.kind != :folder { fail BadInput { message: "{folder}: no such folder" } }
 }
 
-// A logger that's missing or damaged is one load's problem, so it doesn't end the run.
+// A dump that crashes the C module or doesn't fit in memory is one load's problem, so it only stops
+// the task that it's read in.
 fn examine(load: Load, loggers: Path) -> Outcome {
+  // The outcome is that of the load's own logger. If that work is stopped, it's held for review.
+  claim before read_and_assess(judged, folder) { identical(judged, load) and folder == loggers }
+  claim read_and_assess returned result or (result is :unreadable(_) and describe_stop called)
+
+  tasks.isolated(() => read_and_assess(load, loggers)) catch tasks.StopReport(stop) {
+    Outcome.unreadable("{load.logger}: {describe_stop(stop)}")
+  }
+}
+
+fn describe_stop(stop: tasks.StopReport) -> Text {
+  if stop.reason == :memory { "there isn't enough memory for it" } else { "decoding it crashed" }
+}
+
+// A logger that's missing or damaged doesn't end the run either.
+fn read_and_assess(load: Load, loggers: Path) -> Outcome {
   // A load is assessed only if its logger was read and decoded, and is otherwise held for review.
   claim if result is :assessed(_) { io.read returned _ and Logger.decode returned _ }
   claim result.verdict() == :review or Logger.decode returned _

@@ -2,10 +2,17 @@
 """Runs the built program, $PROGRAM, on a long trip, a wide logger, a large fleet and dumps that
 don't fit in memory."""
 import os
+import re
 import struct
 import subprocess
 import zlib
 from pathlib import Path
+
+# Scripts get a development build, which prints this advice for servers, with a call stack, when a
+# task computes for 100 ms. What `stet build` makes doesn't.
+LONG_TASK_ADVICE = re.compile(
+    r"^A task has held its core .*\n(  .*\n|in a task whose parent is at\n)*", re.MULTILINE
+)
 
 
 def write_dump(name, probe_count, minutes, warm_minutes):
@@ -29,7 +36,8 @@ def check(loads, expected_lines, expected_error="", **settings):
     command = [os.environ["PROGRAM"], *arguments]
     run = subprocess.run(command, capture_output=True, text=True, env=os.environ | settings)
     assert run.returncode == 1, (run.returncode, run.stderr)
-    assert expected_error in run.stderr if expected_error else run.stderr == "", run.stderr
+    errors = LONG_TASK_ADVICE.sub("", run.stderr)
+    assert (expected_error in errors) if expected_error else (errors == ""), errors
     lines = [line.strip() for line in run.stdout.splitlines()]
     for line in expected_lines:
         assert line in lines, (line, lines[:8])
