@@ -1,5 +1,8 @@
+import tasks
+import ./aging
 import ./fixtures { berries, loads_header, two_hours }
 import ./sheet { Mistake }
+import ./units { Degrees }
 
 fn loads_of(rows: Str) -> List<Load> {
   read_loads(loads_header + rows, Map.of([berries()], product => (product.name, product)))
@@ -42,4 +45,17 @@ test "a mistake in a load is refused" {
     == "departed: must be a time such as 2027-01-04T06:00:00Z, on line 2"
   expect mistake_in(row.replace("1970", "1969"))
     == "departed: must be in 1970 or later, when a logger's clock starts, on line 2"
+}
+
+test "a large fleet doesn't need a copy of a fine table for each load" {
+  // There's a row for every tenth of a degree from -30 to 50.
+  rows = List.filled_by(801, index => aging.Row { celsius: Degrees.units(index - 300), rate: 1 })
+  expect reads_within(8 << 20, 2_000, Product { ..berries(), aging: aging.Table(rows) })
+}
+
+fn reads_within(memory: Int, load_count: Int, product: Product) -> Bool {
+  text = loads_header + List.filled_by(load_count, index => "{index}{row}").join("")
+  products = Map.of([product], each => (each.name, each))
+  count = tasks.isolated(limits: tasks.Limits { memory }, () => read_loads(text, products).size)
+  count == load_count
 }
