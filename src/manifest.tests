@@ -1,6 +1,6 @@
 import tasks
 import ./aging
-import ./fixtures { berries, loads_header, two_hours }
+import ./fixtures { berries, berries_row, loads_header, products_header, two_hours }
 import ./sheet { Mistake }
 import ./units { Degrees }
 
@@ -58,4 +58,33 @@ fn reads_within(memory: Int, load_count: Int, product: Product) -> Bool {
   products = Map.of([product], each => (each.name, each))
   count = tasks.isolated(limits: tasks.Limits { memory }, () => read_loads(text, products).size)
   count == load_count
+}
+
+type ProductCount = Int where 1 <= it <= 3
+type RowCount = Int where 1 <= it <= 600
+type LoadCount = Int where 0 <= it <= 600
+
+test "reading the sheets takes memory in proportion to their size" (
+  product_count: ProductCount,
+  row_count: RowCount,
+  load_count: LoadCount,
+) {
+  var tables = Text("product,celsius,rate\n")
+  var products = Text(products_header)
+  var loads = Text(loads_header)
+  for product in 0..product_count {
+    products.add(berries_row.replace("berries", "kind{product}"))
+    for celsius in 0..row_count { tables.add("kind{product},{celsius},1\n") }
+  }
+
+  for load in 0..load_count {
+    loads.add("{load}{row.replace("berries", "kind{load % product_count}")}")
+  }
+
+  memory = (256 << 10) + 30 * (tables.size + products.size + loads.size)
+  count = tasks.isolated(limits: tasks.Limits { memory }, () => {
+    read_loads(loads, catalog.read_products(products, catalog.read_tables(tables))).size
+  })
+
+  expect count == load_count
 }
