@@ -23,7 +23,7 @@ ProductRow is csv.Csv
 
 // Both of these are keyed by the product's name.
 pub type Tables = Map<Text, aging.Table>
-pub type Catalog = Map<Text, Product>
+pub type Catalog = Map<Text, Frozen<Product>>
 
 pub fn read_tables(text: Str) -> Tables {
   var rows_by_product = Map<Text, List<Row>>()
@@ -54,7 +54,7 @@ pub fn read_products(text: Str, tables: Tables) -> Catalog {
   var catalog = Catalog()
   for (line, row) in rows_of<ProductRow>(text) {
     if catalog.has(row.product) { fail mistake_at(line, "{row.product} is listed twice") }
-    catalog[row.product] = product_of(line, row, tables)
+    catalog[row.product] = Frozen.of(product_of(line, row, tables))
   }
 
   // A misspelled name would otherwise drop a row from a table, and nobody would notice.

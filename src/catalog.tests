@@ -14,7 +14,9 @@ fn tables_mistake(text: Str) -> Text {
   "nothing"
 }
 
-test "a product is read with its table" { expect catalog_of(berries_row).values() == [berries()] }
+test "a product is read with its table" {
+  expect catalog_of(berries_row).values() == [Frozen.of(berries())]
+}
 
 test "columns and rows may come in any order, with spaces and other columns" {
   text = "rate,source,product,celsius\r\n9,lab,berries,20\r\n1, , berries ,0.0\r\n3.000,,berries,10"

@@ -8,7 +8,8 @@ import ./sheet { Name, mistake_at, rows_of }
 import ./timeline { Trip }
 import ./units { Minute }
 
-pub data Load { name: Text, product: Product, trip: Trip, logger: Text }
+// Loads share their product, since its table may be long.
+pub data Load { name: Text, product: Frozen<Product>, trip: Trip, logger: Text }
 
 data LoadRow { load: Name, product: Name, departed: Text, arrived: Text, logger: Text }
 LoadRow is csv.Csv

@@ -5,7 +5,10 @@ import ./sheet { Mistake }
 import ./units { Degrees }
 
 fn loads_of(rows: Str) -> List<Load> {
-  read_loads(loads_header + rows, Map.of([berries()], product => (product.name, product)))
+  read_loads(
+    loads_header + rows,
+    Map.of([berries()], product => (product.name, Frozen.of(product))),
+  )
 }
 
 fn trip_between(departed: Str, arrived: Str) -> Trip {
@@ -21,7 +24,7 @@ const row = "A,berries,1970-01-01T00:00:00Z,1970-01-01T02:00:00Z,a.tlog\n"
 
 test "a load is read with its product" {
   expect loads_of(row)
-    == [Load { name: "A", product: berries(), trip: two_hours, logger: "a.tlog" }]
+    == [Load { name: "A", product: Frozen.of(berries()), trip: two_hours, logger: "a.tlog" }]
   expect loads_of("").is_empty()
 }
 
@@ -50,14 +53,12 @@ test "a mistake in a load is refused" {
 test "a large fleet doesn't need a copy of a fine table for each load" {
   // There's a row for every tenth of a degree from -30 to 50.
   rows = List.filled_by(801, index => aging.Row { celsius: Degrees.units(index - 300), rate: 1 })
-  expect reads_within(8 << 20, 2_000, Product { ..berries(), aging: aging.Table(rows) })
-}
-
-fn reads_within(memory: Int, load_count: Int, product: Product) -> Bool {
-  text = loads_header + List.filled_by(load_count, index => "{index}{row}").join("")
+  product = Frozen.of(Product { ..berries(), aging: aging.Table(rows) })
   products = Map.of([product], each => (each.name, each))
-  count = tasks.isolated(limits: tasks.Limits { memory }, () => read_loads(text, products).size)
-  count == load_count
+  text = loads_header + List.filled_by(2_000, index => "{index}{row}").join("")
+
+  limits = tasks.Limits { memory: 8 << 20 }
+  expect tasks.isolated(limits, () => read_loads(text, products).size) == 2_000
 }
 
 type ProductCount = Int where 1 <= it <= 3

@@ -3,7 +3,7 @@ import ./logger { Dump }
 import ./units { Readings }
 
 fn load_named(name: Str) -> Load {
-  Load { name, product: berries(), trip: two_hours, logger: "a" }
+  Load { name, product: Frozen.of(berries()), trip: two_hours, logger: "a" }
 }
 
 fn report_on(take probes: List<Readings>, mean: Celsius?) -> Text {

@@ -12,7 +12,7 @@ fn Summary.add_trip(edit self, name: Str, temperatures: [Celsius], is_accepted: 
 }
 
 fn load_named(name: Str) -> Load {
-  Load { name, product: berries(), trip: two_hours, logger: "a" }
+  Load { name, product: Frozen.of(berries()), trip: two_hours, logger: "a" }
 }
 
 test "loads are counted by both verdicts, and hidden spells are named" {
