@@ -23,6 +23,12 @@ test "columns and rows may come in any order, with spaces and other columns" {
   expect read_tables(text) == read_tables(aging_csv)
 }
 
+test "spaces around a column's name are ignored too" {
+  expect read_tables(aging_csv.replace(",", each(", ", " ,", ",\t"))) == read_tables(aging_csv)
+  expect tables_mistake("product,celsius,rate, rate\n")
+    == "two columns have the same name, on line 1"
+}
+
 test "a mistake in a table is refused" {
   expect tables_mistake("") == "there's no column named product"
   expect tables_mistake("product,celsius\n") == "there's no column named rate"
