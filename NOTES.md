@@ -49,4 +49,5 @@
   C module or doesn't fit in memory, and then the details go to standard error.
 - A mistake in a CSV file stops the run before any verdict. That includes a load or a product that's
   listed twice, an unknown product, a product with no table and a table with no product.
-- CSV columns may come in any order. Other columns, and spaces around a value, are ignored.
+- CSV columns may come in any order. Other columns are ignored, and so are spaces around a name or a
+  value, unless they're outside its quotes.

@@ -15,6 +15,7 @@ pub fn rows_of<T: csv.Csv + Owned>(text: Str) -> List<(Int, T)> fails Mistake {
   var rows = List<(Int, T)>()
   {
     var reader = csv.named_reader(text, ',')
+    reader.rename_columns(name => name.trim())
     for column in csv.column_names<T>() {
       if not reader.names.has(column) {
         fail Mistake { message: "there's no column named {column}" }
