@@ -1,5 +1,7 @@
+import ./aging { Life, Rate, Row }
 import ./fixtures { berries, every_half_hour, readings_at, two_hours }
 import ./logger { Dump }
+import ./timeline { Trip }
 import ./units { Readings }
 
 fn load_named(name: Str) -> Load {
@@ -32,6 +34,36 @@ test "every reason is given, and a loss that may be higher says so" {
   expect lines[5] == "  Probe 1 fell to the freezing point of -1.0 C or below."
   expect lines[6] == "  Probe 1 rose past the aging table's end at 20.0 C."
   expect lines[7] == "  Probe 1 was silent for 1h20m, and the allowed gap is 0h30m."
+}
+
+// The report on a trip of one minute, which loses just `lost`.
+fn report_on_loss(lost: Rate, allowed_loss: Life) -> List<Text> {
+  product = Product {
+    ..berries(),
+    allowed_loss,
+    aging: aging.Table([Row { celsius: 0, rate: lost }]),
+  }
+
+  load = Load {
+    ..load_named("A"),
+    product: Frozen.of(product),
+    trip: Trip { departed: 0, arrived: 1 },
+  }
+
+  dump = Dump {
+    probes: [every_half_hour([0])],
+    mean_verdict: MeanVerdict { mean: 0, is_accepted: true },
+  }
+
+  describe(load, :assessed(verdict.assess(dump, load.trip, product)))
+    .lines()
+    .map(line => Text(line))
+}
+
+test "a load that passes isn't shown as over a limit that has part of a minute" {
+  lines = report_on_loss(120.02, 120.6)  // That's a limit of 2.01 hours.
+  expect lines[0] == "A (berries): PASS"
+  expect lines[3] == "  Shelf life used: 2h00.02m at probe 1, of 2h00.6m allowed"
 }
 
 test "a logger that recorded nothing has no stretch" {
