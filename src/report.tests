@@ -66,6 +66,30 @@ test "a load that passes isn't shown as over a limit that has part of a minute" 
   expect lines[3] == "  Shelf life used: 2h00.02m at probe 1, of 2h00.6m allowed"
 }
 
+// Reads a figure such as 2h00m or 2h00.6m.
+fn minutes_in(figure: Str) -> Life {
+  (hours, some(rest)) = figure.cut('h') else panic("a figure has hours")
+  whole = hours.to_int() else panic("its hours are a number")
+  Life(whole * 60) + (Life.read(rest.trim_suffix("m")) else panic("and so are its minutes"))
+}
+
+type Thousandths = Int where 0 <= it <= 200_000
+type Margin = Int where -1_500 <= it <= 1_500
+
+test "the figures show a load as over its limit exactly when it's rejected for that" (
+  limit: Thousandths,
+  margin: Margin,
+) {
+  allowed = Life.units(each(Int(limit), limit.round_up(1_000)))
+  lost = Life.units(max(allowed.units + margin, 0))
+  lines = report_on_loss(lost, allowed)
+  words = lines[3].words().list()
+  (shown_lost, shown_allowed) = (minutes_in(words[3]), minutes_in(words[8]))
+
+  expect (shown_lost > shown_allowed) == (lines[0] == "A (berries): REJECT")
+  expect lost <= shown_lost < lost + 1 and shown_allowed == allowed
+}
+
 test "a logger that recorded nothing has no stretch" {
   expect report_on([readings_at([])], none) == """
     A (berries): REVIEW
