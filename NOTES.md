@@ -41,7 +41,8 @@
   of the trip, and after its last, a minute takes that reading, unless the gap is too long.
 - A probe with no readings from the trip is all unknown, even if the trip is shorter than the gap.
 - A minute that's partly in a trip counts as in it. A trip can't start before 1970.
-- The report shows times in UTC, and rounds losses up to a whole minute.
+- The report shows times in UTC, and rounds losses up to a whole minute. But if the allowed loss has
+  part of a minute, it and the loss beside it are exact, as in 2h00.6m.
 - A stretch's average rate is rounded up to a thousandth. Of stretches that tie, the longest is shown,
   and then the earliest. Of probes that tie, the first is.
 - A logger's name can't have `.` or `..` as a part. If it does, that logger is unreadable.

@@ -7,7 +7,7 @@ import ./manifest { Load }
 import ./product { Product }
 import ./units { Celsius }
 import ./verdict { Assessment, Outcome, Probe }
-import ./wording { duration, loss_text, period, stretch_text }
+import ./wording { duration, exact_text, loss_beside_limit, loss_text, period, stretch_text }
 
 pub fn describe(load: Load, outcome: Outcome) -> Text {
   trip = load.trip
@@ -33,8 +33,9 @@ fn details_of(assessment: Assessment, product: Product) -> List<Text> {
   probe = assessment.most_aged()
   is_partial =
     assessment.probes.any(each => each.findings.was_silent or each.findings.was_off_table)
-  used = "{if is_partial { "at least " } else { "" }}{loss_text(probe.exposure.lost)}"
-  allowed = duration(product.allowed_loss.to_int(:down))
+  lost = loss_beside_limit(probe.exposure.lost, product.allowed_loss)
+  used = if is_partial { "at least {lost}" } else { lost }
+  allowed = exact_text(product.allowed_loss)
 
   var lines: List<Text> = [
     "Old verdict: {old_verdict(assessment.mean_verdict)}",

@@ -9,6 +9,18 @@ pub fn duration(minutes: Int) -> Text { "{minutes / 60}h{(minutes % 60).zero_pad
 // This rounds up, so that a loss that's just over the limit doesn't look as if it's on it.
 pub fn loss_text(lost: Life) -> Text { duration(lost.to_int(:up)) }
 
+// A loss that's rounded up could seem to pass a limit that has part of a minute, so beside such a
+// limit it's exact.
+pub fn loss_beside_limit(lost: Life, allowed: Life) -> Text {
+  if allowed.to_int(:up) == allowed.to_int(:down) { loss_text(lost) } else { exact_text(lost) }
+}
+
+pub fn exact_text(life: Life) -> Text {
+  hours = life.to_int(:down) / 60
+  minutes = life - Life(hours * 60)
+  "{hours}h{if minutes < 10 { "0" } else { "" }}{minutes.text().without_trailing_zeros()}m"
+}
+
 pub fn period(from: Minute, to: Minute) -> Text { "{minute_text(from)} to {minute_text(to)} UTC" }
 
 pub fn stretch_text(stretch: Stretch) -> Text {
@@ -23,4 +35,5 @@ fn minute_text(minute: Minute) -> Text {
 
 expect duration(0) == "0h00m" and duration(6_005) == "100h05m"
 expect loss_text(300) == "5h00m" and loss_text(300.001) == "5h01m"
+expect exact_text(300) == "5h00m" and exact_text(70) == "1h10m" and exact_text(69.98) == "1h09.98m"
 expect period(65, 1_440) == "1970-01-01 01:05 to 1970-01-02 00:00 UTC"
