@@ -62,11 +62,20 @@ test "the report ends with the loads that hid a warm spell" with scenarios {
   })
 }
 
+test "a logger is found however its path in the folder is spelled" with scenarios {
+  logger = each("./spell", ".//spell", "././spell")
+  with_loads([logger], () => {
+    expect_lines(run_command(arguments), 1, ["L-{logger} (berries): REJECT"])
+  })
+}
+
 test "a logger that can't be read holds its own load, and no other" with scenarios {
   (logger, reason) = each(
     ("torn", "torn: it's cut short, or has extra bytes"),
     ("lost", "dumps/lost: no such file or folder"),
     ("../outside", "../outside: it isn't a name inside the loggers' folder"),
+    ("./../outside", "./../outside: it isn't a name inside the loggers' folder"),
+    ("/outside", "/outside: it isn't a name inside the loggers' folder"),
     ("", "none is listed"),
   )
 
