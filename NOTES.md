@@ -45,7 +45,8 @@
   part of a minute, it and the loss beside it are exact, as in 2h00.6m.
 - A stretch's average rate is rounded up to a thousandth. Of stretches that tie, the longest is shown,
   and then the earliest. Of probes that tie, the first is.
-- A logger's name can't have `.` or `..` as a part. If it does, that logger is unreadable.
+- A logger's path may be relative to the loggers' folder, or absolute. If it has `..` as a part, or
+  leads out of that folder, even by a link, that logger is unreadable.
 - A dump with any damage is unreadable as a whole, and has no old verdict. So is one that crashes the
   C module or doesn't fit in memory, and then the details go to standard error.
 - A mistake in a CSV file stops the run before any verdict. That includes a load or a product that's

@@ -73,7 +73,12 @@ fn read_and_assess(load: Load, loggers: Path) -> Outcome {
   claim if Logger.decode returned _ { result is :assessed(_) }
 
   // It's judged on its own logger, trip and product.
-  claim before io.read(path, _) { loggers.inside(load.logger) == path }
+  claim before io.read(path, _) {
+    any Path.resolve_inside(folder, name) returned found {
+      folder == loggers and name == load.logger and found == path
+    }
+  }
+
   claim before Logger.decode(bytes, low, high) {
     last io.read returned contents
       and bytes == contents
@@ -86,8 +91,10 @@ fn read_and_assess(load: Load, loggers: Path) -> Outcome {
   }
 
   if load.logger.is_empty() { return :unreadable("none is listed") }
-  path = loggers.inside(load.logger)
-    else return :unreadable("{load.logger}: it isn't a name inside the loggers' folder")
+  path = loggers.resolve_inside(load.logger) catch _ {
+    return :unreadable("{load.logger}: it isn't a name inside the loggers' folder")
+  }
+
   bytes = io.read(path) catch e { return :unreadable(e.unquoted()) }
   dump = Logger.decode(bytes, load.product.range_low, load.product.range_high) catch damage {
     return :unreadable("{load.logger}: {damage.message}")
