@@ -106,15 +106,21 @@ fn read_and_assess(load: Load, loggers: Path) -> Outcome {
 // Returns whether every load passed. Only one logger's readings are in memory at a time.
 fn print_report(loads: [Load], loggers: Path) -> Bool {
   // No load is skipped, whatever came of those before it, unless the output is lost.
-  claim before examine(load, _) {
-    loads.get(examine.calls.size) is some(next) and identical(load, next)
+  claim before examine(load, folder) {
+    loads.get(examine.calls.size) is some(next) and identical(load, next) and folder == loggers
   }
 
   claim if succeeds { examine.calls.size == loads.size }
   claim if fails { io.write_stdout failed _ }
   claim if succeeds {
-    result == every examine returned outcome { outcome.verdict() == :pass }
+    result == every examine returned outcome {
+      outcome is :assessed(assessment) and assessment.verdict == :pass
+    }
   }
+
+  // It only succeeds once it has written a part for each load, and the summary.
+  claim if succeeds { io.write_stdout never failed _ }
+  claim if succeeds { io.write_stdout.calls.size == loads.size + 1 }
 
   var summary = Summary.new()
   for load in loads {
@@ -134,9 +140,14 @@ fn report_error(exit_code: u8, message: Str) -> u8 {
 fn main() -> u8 {
   // Once the options are read, the exit code is 0 exactly when every load on the list passed.
   claim if cli.read returned _ { (result == 0) == (print_report returned true) }
+  claim result != 0 or print_report returned true or cli.read failed _
   claim if print_report returned false { result == 1 }
   claim before print_report(loads, _) {
     last read_loads returned listed and identical(loads, listed)
+  }
+
+  claim before print_report(_, loggers) {
+    last cli.read<Options> returned given and loggers == given.loggers.path()
   }
 
   options = cli.read<Options>("shelf-life") catch e { return cli.report(e) }
