@@ -1,6 +1,11 @@
 # Notes
 
 ## Open questions for the owner
+- **Should a reading just outside the trip count?** For now it doesn't, since the logger may not have
+  been with the load. So a load that read 20 C at 05:59, left at 06:00 and read 0 C at 06:29 is charged
+  for those 29 minutes at 0 C, and can pass where leaving a minute sooner would have it rejected.
+  Likewise only the part of a silence that's in the trip counts: one from 05:31 to 06:29 passes a gap
+  of 30 minutes. Using the readings on either side of the trip would be stricter on both.
 - **May a fall in temperature be dated before it was read?** For now it isn't: the warmer reading
   holds until the colder one is taken. Splitting that time between them is a closer estimate, but it
   breaks rule 1. Strawberries at 20.0 C at 06:00 and 1.0 C at 06:30 would use 4h36m if they arrived at
@@ -17,8 +22,18 @@
   point rejects the load.
 - **How long is "the stretch that cost the most"?** By plain cost it would always be the whole trip.
   It's read as the stretch whose loss ran furthest ahead of that probe's average for the trip.
+  Only the probe that lost the most is searched. If that one was steady, the whole trip is shown, even
+  though a colder probe had a sharp spell. The alternative is the sharpest stretch at any probe.
 - **Does a harmless warm spell count as hidden?** For now it doesn't. A load is listed only if the
-  mean accepted it, and a probe that read warm lost too much or was too warm for the table.
+  mean accepted it, and a probe that read warm lost too much or was too warm for the table. But
+  the warmth needn't be the cause: a trip that was too long anyway is listed for one reading of 4.1 C
+  against a range that ends at 4. The alternative is to list it only if it would have passed without
+  its warm minutes.
+- **Is a list with no loads a mistake?** For now it isn't, and the exit code is 0. So an export that
+  lost all its rows looks like a fleet that passed.
+- **How large can a real dump be?** There's no limit for now. One that's refused memory only holds its
+  own load, but one that nearly fills the machine could still get the whole run killed. A limit on
+  the file's size would close that.
 
 ## Rules that must always hold
 1. A cold spell never gives back shelf life already lost.
@@ -27,7 +42,8 @@
 4. A load that froze, or lost more than is allowed at any one probe, is rejected, however good its
    average is.
 5. A load whose logger can't be read is never passed, and doesn't hold up the other loads.
-6. No stretch of a probe's trip ran further ahead of its average loss than the one that's reported.
+6. At the probe that lost the most, no stretch ran further ahead of its average loss than the one
+   that's reported.
 
 ## Other rules
 - Between two rows of a table, the rate follows a straight line, and is rounded up to a thousandth.
@@ -40,7 +56,8 @@
 - A minute that's equally near two readings takes the earlier one. Before a probe's first reading
   of the trip, and after its last, a minute takes that reading, unless the gap is too long.
 - A probe with no readings from the trip is all unknown, even if the trip is shorter than the gap.
-- A minute that's partly in a trip counts as in it. A trip can't start before 1970.
+- A trip is widened to whole minutes, and a reading at either end of that counts. So an arrival at
+  06:00:01 takes in the reading at 06:01. A trip can't start before 1970.
 - The report shows times in UTC, and rounds losses up to a whole minute. But if the allowed loss has
   part of a minute, it and the loss beside it are exact, as in 2h00.6m.
 - A stretch's average rate is rounded up to a thousandth. Of stretches that tie, the longest is shown,
@@ -50,6 +67,7 @@
 - A dump with any damage is unreadable as a whole, and has no old verdict. So is one that crashes the
   C module or doesn't fit in memory, and then the details go to standard error.
 - A mistake in a CSV file stops the run before any verdict. That includes a load or a product that's
-  listed twice, an unknown product, a product with no table and a table with no product.
+  listed twice, an unknown product, a product with no table, a table with no product and a row of
+  nothing but commas.
 - CSV columns may come in any order. Other columns are ignored, and so are spaces around a name or a
   value, unless they're outside its quotes.

@@ -51,9 +51,9 @@ average rate, at the probe that lost the most. [NOTES.md](NOTES.md) has the fine
 questions that the brief leaves open.
 
 ## What's proved
-These hold for any readings that the decoder returns, and any table, limits and trip. The claims
-measure the code against [src/minutes.stet](src/minutes.stet), which states the rules for each minute
-from the readings alone.
+These hold for any readings that the decoder returns, and any table, limits and trip, provided that
+they fit in memory. The claims measure the code against [src/minutes.stet](src/minutes.stet), which
+states the rules for each minute from the readings alone.
 - **Cold gives nothing back.** With the same readings, a later arrival never shows a lower loss at a
   probe, unless the earlier arrival falls inside a silence that goes on past the allowed gap. All of
   that silence is unknown, so its first minutes no longer count. Even then, a load that would have
@@ -63,9 +63,9 @@ from the readings alone.
   those minutes' rates, and the warm and frozen minutes are counted from them.
 - **Rates follow the table.** A rate is a row's own, or the straight line between two rows rounded up,
   or past either end the nearest row's. A warmer temperature never has a lower one.
-- **Doubt never passes.** A load never passes if a probe was silent for longer than the allowed gap,
-  has any unknown minute, or read warmer than its table goes. If its logger wasn't read and decoded,
-  it's held for review.
+- **Doubt never passes.** A load never passes if, during the trip, a probe was silent for longer than
+  the allowed gap, has any unknown minute, or read warmer than its table goes. If its logger wasn't
+  read and decoded, it's held for review.
 - **Harm is rejected.** A decoded load is rejected exactly when a probe read freezing during the trip,
   or lost more than is allowed. It passes if every probe has readings from the trip and none of these
   things happened.
@@ -76,10 +76,10 @@ from the readings alone.
 - **Hidden warm spells.** A decoded load counts as hiding one exactly when the old verdict accepted
   it, and a probe that read warm lost too much or read past the table. The one that lost the most is
   picked.
-- **The exit code.** Once the options are accepted, it's 0 exactly when the whole report was written
-  and every load passed. (`--help` exits with 0 too.) Each load that was read from the list is judged
-  once, on its own logger, trip and product, and an unreadable logger skips no other load. Judging a
-  decoded dump can't overflow or panic. If it runs out of memory, the load is held for review.
+- **The exit code.** Once the options are accepted, it's 0 exactly when every load passed and every
+  part of the report was written. (`--help` exits with 0 too.) Each load that was read from the list is
+  judged once, on its own logger, trip and product, and an unreadable logger skips no other load.
+  Judging a decoded dump can't overflow or panic. If it's refused memory, the load is held for review.
 
 The proofs start from what the CSV readers and the C module return, and stop at the verdicts and
 figures. How those are written out is only tested.
@@ -97,4 +97,4 @@ figures. How those are written out is only tested.
 - The report's text, with its reasons and longest silences, the summary's counts and list, and the
   exit codes 2 and 3.
 - Size. A year of four probes that read every minute takes about 0.3 s and 90 MB. Memory grows with
-  the largest dump, by 35 to 140 bytes a reading.
+  the largest dump, by 35 to 140 bytes a reading, and with the CSV files: 100,000 loads take 45 MB.
