@@ -11,7 +11,9 @@ from pathlib import Path
 # Scripts get a development build, which prints this advice for servers, with a call stack, when a
 # task computes for 100 ms. What `stet build` makes doesn't.
 LONG_TASK_ADVICE = re.compile(
-    r"^A task has held its core .*\n(  .*\n|in a task whose parent is at\n)*", re.MULTILINE
+    r"^A task has held its core .*\n(  .*\n|in a task whose parent is at\n)*"
+    r"|^It kept that core for \d+ ms in all\.\n",
+    re.MULTILINE,
 )
 
 
