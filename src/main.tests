@@ -1,5 +1,6 @@
 // These tests run the real main, and the real C module, on a simulated machine.
 import sim
+import time
 import server/scenarios { CommandResult, run_command, start_command, write_file }
 import ./dumps { dump_of }
 import ./fixtures { aging_csv, berries_row, loads_header, products_header }
@@ -163,4 +164,74 @@ test "a report that can't be written ends the run with 3" with scenarios {
     process.close_output()
     expect process.wait_for_exit(1m) == 3
   })
+}
+
+const produce_rows = "strawberries,0.0,4.0,-0.8,10.000,30\nbananas,12.0,14.0,11.0,10.000,30\n"
+
+const produce_aging_csv = """
+  product,celsius,rate
+  strawberries,0.0,1.000
+  strawberries,5.0,1.800
+  strawberries,10.0,3.200
+  strawberries,15.0,5.600
+  strawberries,20.0,9.500
+  strawberries,30.0,20.000
+  bananas,10.0,1.000
+  bananas,30.0,5.000
+  """
+
+data Shipment {
+  name: Str,
+  product: Str = "strawberries",
+  departed: Str,
+  minutes: Int,
+  records: List<(Int, List<i16>)>,  // Their minutes count from the departure.
+}
+
+fn expect_report(shipments: [Shipment], exit_code: u8, report: Str) {
+  scenarios.run(main, autostart: false, () => {
+    var rows = Text(loads_header)
+    for shipment in shipments {
+      name = shipment.name
+      departed = time.parse(shipment.departed) else panic("a departure is a time")
+      arrived = departed + 1m * shipment.minutes
+      rows.add("{name},{shipment.product},{departed},{arrived},{name}.tlog\n")
+
+      records = shipment.records.map(((at, tenths)) => (departed.seconds() / 60 + at, tenths))
+      write_file("dumps/{name}.tlog", dump_of(u8(records[0].1.size), records))
+    }
+
+    write_file("aging.csv", produce_aging_csv)
+    write_file("products.csv", products_header + produce_rows)
+    write_file("loads.csv", rows)
+    expect run_command(arguments) == CommandResult { exit_code, stdout: report }
+  })
+}
+
+test "one warm reading is charged until the next reading, and no longer" with scenarios {
+  shipment = Shipment {
+    name: "one-warm-reading",
+    departed: "2025-09-01T11:00:00Z",
+    minutes: 90,
+    records: [(0, [10]), (30, [260]), (60, [10]), (90, [10])],
+  }
+
+  expect_report([shipment], 0, """
+    one-warm-reading (strawberries): PASS
+      Trip: 2025-09-01 11:00 to 2025-09-01 12:30 UTC, 1h30m
+      Old verdict: reject, on a mean of 7.3 C
+      Shelf life used: 9h04m at probe 1, of 10h00m allowed
+      Costliest stretch: 2025-09-01 11:30 to 2025-09-01 12:00 UTC, up to 26.0 C, cost 7h54m in 0h30m
+      Probe   Used  Measured  Unknown   Warm  Frozen  Coldest  Warmest
+          1  9h04m     1h30m    0h00m  0h30m   0h00m    1.0 C   26.0 C
+
+    Verdicts compared:
+      Old verdict  PASS  REVIEW  REJECT
+      accept          0       0       0
+      reject          1       0       0
+      unreadable      0       0       0
+
+    Loads that hid a warm spell behind a good average: 0
+
+    """)
 }
