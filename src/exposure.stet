@@ -133,6 +133,31 @@ pub proof fn loss_is_never_given_back(
   trip_loss_grows(readings, sooner, later, product)
 }
 
+// A warm reading isn't charged for longer than a cold one would be in its place. If two probes read
+// at the same times, and just one of them is warm at each, they share out the measured minutes.
+pub proof fn warm_and_cold_last_alike(
+  readings: Readings,
+  opposites: Readings,
+  trip: Trip,
+  product: Product,
+) {
+  require are_opposite(readings, opposites, product)
+
+  claim if exposure_of(readings, trip, product) returns first
+      and exposure_of(opposites, trip, product) returns second {
+    first.warm + second.warm == first.measured
+  }
+
+  warm_minutes_are_shared(readings, opposites, trip, product)
+}
+
+spec fn are_opposite(readings: [Reading], others: [Reading], product: Product) -> Bool {
+  readings.size == others.size and every index, reading in readings {
+    reading.at == others[index].at
+      and is_warm(reading.celsius, product) != is_warm(others[index].celsius, product)
+  }
+}
+
 // It's rounded up, so that a short bump still stands out from a long, steady trip.
 fn average_rate(lost: Life, measured: Minutes) -> Rate {
   require measured > 0

@@ -77,6 +77,21 @@ test "a minute more never lowers the loss, unless it makes a silence too long" (
   }
 }
 
+test "a reading lasts as long when it's warm as when it's cold" (steps: List<(Wait, Bool)>) {
+  var readings = List<Reading>(), opposites = List<Reading>(), now = 0
+  for (wait, is_warm) in steps {
+    now += wait
+    readings.push(Reading { at: now, celsius: if is_warm { 20 } else { 0 } })
+    opposites.push(Reading { at: now, celsius: if is_warm { 0 } else { 20 } })
+  }
+
+  trip = Trip { departed: 0, arrived: now + 1 }
+  first = exposure_of(readings, trip, berries())
+  second = exposure_of(opposites, trip, berries())
+  expect first.warm + second.warm == first.measured
+  expect first.lost + second.lost == Life(first.measured * (9 + 1))
+}
+
 fn costliest_of(temperatures: [Celsius]) -> Stretch? {
   trip = Trip { departed: 0, arrived: (temperatures.size - 1) * 30 }
   exposure_of(every_half_hour(temperatures), trip, berries()).costliest

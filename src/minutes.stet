@@ -25,10 +25,7 @@ pub spec fn temperature_at(
   after = reading_after(readings, trip, minute)
   if (after?.at else trip.arrived) - (before?.at else trip.departed) > allowed_gap { return none }
 
-  earlier = before else return after?.celsius
-  later = after else return earlier.celsius
-  is_later_nearer = later.at - (minute + 1) < minute - earlier.at
-  if is_later_nearer and later.celsius > earlier.celsius { later.celsius } else { earlier.celsius }
+  before?.celsius else after?.celsius
 }
 
 pub spec fn has_unknown_minute(readings: Readings, trip: Trip, product: Product) -> Bool {

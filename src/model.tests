@@ -37,10 +37,8 @@ fn Rules.temperature(self, samples: [Sample], departed: Int, arrived: Int, minut
   after = samples.first_where(sample => sample.minute > minute)
   if (after?.minute else arrived) - (before?.minute else departed) > @allowed_gap { return none }
 
-  // Distances are from the middle of the minute, and doubled to keep them whole.
-  nearest =
-    try samples.min_by(sample => ((2 * sample.minute - (2 * minute + 1)).abs(), sample.minute))
-  max(nearest.tenths, before?.tenths else nearest.tenths)
+  // Minutes before the first sample take that one.
+  before?.tenths else samples.first()?.tenths
 }
 
 // The samples have to be those within the trip.

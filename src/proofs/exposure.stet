@@ -164,6 +164,27 @@ proof fn minute_never_gets_cheaper(
   }
 }
 
+proof fn warm_minutes_are_shared(
+  readings: Readings,
+  opposites: Readings,
+  trip: Trip,
+  product: Product,
+) {
+  spec gap = product.allowed_gap
+
+  require are_opposite(readings, opposites, product)
+
+  claim count_minutes(readings, trip, gap, read => is_warm(read, product))
+      + count_minutes(opposites, trip, gap, read => is_warm(read, product))
+    == count_minutes(readings, trip, gap, read => read is not none)
+
+  prove every minute in trip.departed..trip.arrived {
+    own = temperature_at(readings, trip, gap, minute)
+    opposite = temperature_at(opposites, trip, gap, minute)
+    Int(is_warm(own, product)) + Int(is_warm(opposite, product)) == Int(own is not none)
+  }
+}
+
 // Spans that follow each other can't add up to more minutes than a clock can count.
 proof fn minutes_fit(spans: [Span], counts: fn(Span) -> Bool) {
   require are_consecutive(spans)
