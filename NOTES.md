@@ -6,11 +6,6 @@
   for those 29 minutes at 0 C, and can pass where leaving a minute sooner would have it rejected.
   Likewise only the part of a silence that's in the trip counts: one from 05:31 to 06:29 passes a gap
   of 30 minutes. Using the readings on either side of the trip would be stricter on both.
-- **May a fall in temperature be dated before it was read?** For now it isn't: the warmer reading
-  holds until the colder one is taken. Splitting that time between them is a closer estimate, but it
-  breaks rule 1. Strawberries at 20.0 C at 06:00 and 1.0 C at 06:30 would use 4h36m if they arrived at
-  06:29, and 2h40m at 06:30. Holding the warmer one adds under 0.5% to the sample's losses, and can
-  add half a sampling interval to a warm spell or take it from a frozen one.
 - **Should a silence keep the loss of its first minutes?** For now it doesn't. Once it passes the
   allowed gap, all of it is unknown, so a later arrival can show a lower loss, marked "at least". That
   can turn REJECT into REVIEW, but never into PASS.
@@ -53,8 +48,6 @@
 - Temperatures have at most one decimal place. Rates have three, and run from 0 to 1,000,000.
 - Readings from outside the trip are left out of the new verdict. The old one still averages the whole
   dump, across all probes, and rounds to a tenth before it compares.
-- A minute that's equally near two readings takes the earlier one. Before a probe's first reading
-  of the trip, and after its last, a minute takes that reading, unless the gap is too long.
 - A probe with no readings from the trip is all unknown, even if the trip is shorter than the gap.
 - A trip is widened to whole minutes, and a reading at either end of that counts. So an arrival at
   06:00:01 takes in the reading at 06:01. A trip can't start before 1970.

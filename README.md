@@ -16,12 +16,12 @@ That prints [sample/report.txt](sample/report.txt). This is one of its six made-
     S-102 (strawberries): REJECT
       Trip: 2027-01-04 06:00 to 2027-01-06 18:00 UTC, 60h00m
       Old verdict: accept, on a mean of 2.7 C
-      Shelf life used: 105h54m at probe 2, of 96h00m allowed
-      Costliest stretch: 2027-01-05 12:08 to 2027-01-05 17:00 UTC, up to 22.0 C, cost 37h40m in 4h52m
+      Shelf life used: 105h24m at probe 2, of 96h00m allowed
+      Costliest stretch: 2027-01-05 12:15 to 2027-01-05 17:00 UTC, up to 22.0 C, cost 37h01m in 4h45m
       Probe 2 used more shelf life than is allowed.
       Probe     Used  Measured  Unknown   Warm  Frozen  Coldest  Warmest
           1   67h12m    60h00m    0h00m  0h00m   0h00m    0.6 C    2.0 C
-          2  105h54m    60h00m    0h00m  4h52m   0h00m    1.2 C   22.0 C
+          2  105h24m    60h00m    0h00m  4h45m   0h00m    1.2 C   22.0 C
 
 It exits with 0 if every load passes, 1 if any doesn't, 2 for bad input and 3 if output was lost.
 
@@ -33,12 +33,17 @@ It exits with 0 if every load passes, 1 if any doesn't, 2 for bad input and 3 if
 | `--loggers` | The dumps, in the format that [legacy/tlog.h](legacy/tlog.h) describes |
 
 ## How a load is judged
-Each probe is added up by itself. A minute takes the temperature of the nearer reading, so uneven
-sampling is weighted by time, and it costs the table's rate for that temperature. But a fall only
-counts from when it's read, so that a cold reading can't undo the warm minutes before it. If a probe
-goes longer than the allowed gap without a reading, even at the start or the end of the trip, all of
-that silence is unknown, and no loss is guessed for it. Minutes above `range_high` are warm, and
-those at or below `freezes_at` are frozen.
+Each probe is added up by itself. A minute takes the probe's latest reading of the trip at or before
+the minute's start, so uneven sampling is weighted by time, and it costs the table's rate for that
+temperature. Minutes before the first reading of the trip take that first one. If a probe goes longer
+than the allowed gap without a reading, even at the start or the end of the trip, all of that silence
+is unknown, and no loss is guessed for it. Minutes above `range_high` are warm, and those at or below
+`freezes_at` are frozen.
+
+Nobody knows when the temperature changed between two readings, so **a change is seen up to one
+sampling interval late,** whether it's a rise or a fall. A reading may be charged for no minutes, as
+when it's taken at the arrival or just before a silence that's too long. It still counts for Coldest
+and Warmest, for freezing, for passing the table's end and for the list of hidden warm spells.
 
 | Verdict | When |
 |-|-|
@@ -61,6 +66,8 @@ states the rules for each minute from the readings alone.
 - **Every minute counts.** For each probe, the measured and unknown minutes add up to the trip's
   length. Each minute is unknown, or takes its temperature, as described above. The loss is the sum of
   those minutes' rates, and the warm and frozen minutes are counted from them.
+- **Warm and cold last alike.** If two probes read at the same times, and one is warm whenever the
+  other isn't, their warm minutes add up to the measured minutes of one.
 - **Rates follow the table.** A rate is a row's own, or the straight line between two rows rounded up,
   or past either end the nearest row's. A warmer temperature never has a lower one.
 - **Doubt never passes.** A load never passes if, during the trip, a probe was silent for longer than

@@ -10,12 +10,12 @@ S-101 (strawberries): PASS
 S-102 (strawberries): REJECT
   Trip: 2027-01-04 06:00 to 2027-01-06 18:00 UTC, 60h00m
   Old verdict: accept, on a mean of 2.7 C
-  Shelf life used: 105h54m at probe 2, of 96h00m allowed
-  Costliest stretch: 2027-01-05 12:08 to 2027-01-05 17:00 UTC, up to 22.0 C, cost 37h40m in 4h52m
+  Shelf life used: 105h24m at probe 2, of 96h00m allowed
+  Costliest stretch: 2027-01-05 12:15 to 2027-01-05 17:00 UTC, up to 22.0 C, cost 37h01m in 4h45m
   Probe 2 used more shelf life than is allowed.
   Probe     Used  Measured  Unknown   Warm  Frozen  Coldest  Warmest
       1   67h12m    60h00m    0h00m  0h00m   0h00m    0.6 C    2.0 C
-      2  105h54m    60h00m    0h00m  4h52m   0h00m    1.2 C   22.0 C
+      2  105h24m    60h00m    0h00m  4h45m   0h00m    1.2 C   22.0 C
 
 S-103 (strawberries): REVIEW
   Trip: 2027-01-04 06:00 to 2027-01-06 18:00 UTC, 60h00m
@@ -35,7 +35,7 @@ L-201 (lettuce): REJECT
   Costliest stretch: 2027-01-04 06:00 to 2027-01-04 19:30 UTC, up to 3.5 C, cost 15h57m in 13h30m
   Probe 1 fell to the freezing point of -0.2 C or below.
   Probe    Used  Measured  Unknown   Warm  Frozen  Coldest  Warmest
-      1  51h18m    48h00m    0h00m  0h00m   5h53m   -2.5 C    2.0 C
+      1  51h18m    48h00m    0h00m  0h00m   6h00m   -2.5 C    2.0 C
       2  55h08m    48h00m    0h00m  0h00m   0h00m    1.3 C    3.5 C
 
 L-202 (lettuce): PASS
@@ -57,4 +57,4 @@ Verdicts compared:
   unreadable      0       1       0
 
 Loads that hid a warm spell behind a good average: 1
-  S-102: the mean was 2.7 C, but probe 2 was warm for 4h52m and reached 22.0 C
+  S-102: the mean was 2.7 C, but probe 2 was warm for 4h45m and reached 22.0 C

@@ -5,8 +5,8 @@ fn exposure_for(readings: Readings) -> Exposure { exposure_of(readings, two_hour
 
 test "one warm reading costs more than the rest of the trip" {
   exposure = exposure_for(every_half_hour([0, 0, 20, 0, 0]))
-  expect exposure.lost == Life(75 * 1 + 45 * 9)
-  expect exposure.measured == 120 and exposure.warm == 45 and exposure.warmest == 20
+  expect exposure.lost == Life(90 * 1 + 30 * 9)
+  expect exposure.measured == 120 and exposure.warm == 30 and exposure.warmest == 20
 }
 
 test "reading more often doesn't change the loss" {
@@ -17,7 +17,7 @@ test "reading more often doesn't change the loss" {
 
 test "frozen minutes are counted apart, and still age" {
   exposure = exposure_for(every_half_hour([0, -0.9, -1, -30, 0]))
-  expect exposure.frozen == 45 and exposure.coldest == -30 and exposure.lost == 120
+  expect exposure.frozen == 60 and exposure.coldest == -30 and exposure.lost == 120
 }
 
 test "silent minutes are unknown, and no loss is guessed for them" {
@@ -99,26 +99,27 @@ fn costliest_of(temperatures: [Celsius]) -> Stretch? {
 
 test "the costliest stretch is the warm spell, and not the long cold part" {
   expect costliest_of([0, 0, 0, 0, 0, 0, 20, 0, 0, 0, 0, 0, 0])
-    == Stretch { from: 165, to: 210, lost: 405, warmest: 20 }
+    == Stretch { from: 180, to: 210, lost: 270, warmest: 20 }
 }
 
 test "a long mild spell can cost more than a short hot one" {
   expect costliest_of([0, 20, 0, 0, 0, 0, 0, 0, 15, 15, 15, 0, 0, 0, 0, 0, 0])
-    == Stretch { from: 225, to: 330, lost: 630, warmest: 15 }
+    == Stretch { from: 240, to: 330, lost: 540, warmest: 15 }
 }
 
 test "a brief dip doesn't end a stretch" {
   expect costliest_of([0, 0, 0, 20, 0, 20, 0, 0, 0])
-    == Stretch { from: 75, to: 180, lost: 825, warmest: 20 }
+    == Stretch { from: 90, to: 180, lost: 570, warmest: 20 }
 }
 
 test "a steady trip is one stretch, and of two equal spells the earlier is taken" {
   expect costliest_of([2, 2, 2]) == Stretch { from: 0, to: 60, lost: 84, warmest: 2 }
-  expect costliest_of([0, 20, 0, 0, 0, 0, 0, 0, 20, 0])?.from == 15
+  expect costliest_of([0, 20, 0, 0, 0, 0, 0, 0, 20, 0])?.from == 30
 }
 
 test "a stretch never crosses a silence" {
-  readings = readings_at([(0, 0), (30, 0), (40, 20), (80, 20), (90, 20), (92, 0), (120, 0)])
+  readings =
+    readings_at([(0, 0), (30, 0), (35, 20), (40, 20), (80, 20), (90, 20), (92, 0), (120, 0)])
   expect exposure_for(readings).costliest == Stretch { from: 80, to: 92, lost: 108, warmest: 20 }
   expect exposure_for(readings_at([])).costliest is none
 }

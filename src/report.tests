@@ -18,19 +18,19 @@ test "a load's report has both verdicts, the costliest stretch and each probe" {
     A (berries): REJECT
       Trip: 1970-01-01 00:00 to 1970-01-01 02:00 UTC, 2h00m
       Old verdict: accept, on a mean of 2.0 C
-      Shelf life used: 8h00m at probe 2, of 5h00m allowed
-      Costliest stretch: 1970-01-01 00:45 to 1970-01-01 01:30 UTC, up to 20.0 C, cost 6h45m in 0h45m
+      Shelf life used: 6h00m at probe 2, of 5h00m allowed
+      Costliest stretch: 1970-01-01 01:00 to 1970-01-01 01:30 UTC, up to 20.0 C, cost 4h30m in 0h30m
       Probe 2 used more shelf life than is allowed.
       Probe   Used  Measured  Unknown   Warm  Frozen  Coldest  Warmest
           1  2h00m     2h00m    0h00m  0h00m   0h00m    0.0 C    0.0 C
-          2  8h00m     2h00m    0h00m  0h45m   0h00m    0.0 C   20.0 C
+          2  6h00m     2h00m    0h00m  0h30m   0h00m    0.0 C   20.0 C
 
     """
 }
 
 test "every reason is given, and a loss that may be higher says so" {
   lines = report_on([readings_at([(0, -2), (20, 21), (100, 0)])], 2).lines().map(line => Text(line))
-  expect lines[3] == "  Shelf life used: at least 2h00m at probe 1, of 5h00m allowed"
+  expect lines[3] == "  Shelf life used: at least 0h40m at probe 1, of 5h00m allowed"
   expect lines[5] == "  Probe 1 fell to the freezing point of -1.0 C or below."
   expect lines[6] == "  Probe 1 rose past the aging table's end at 20.0 C."
   expect lines[7] == "  Probe 1 was silent for 1h20m, and the allowed gap is 0h30m."

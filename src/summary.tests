@@ -35,7 +35,7 @@ test "loads are counted by both verdicts, and hidden spells are named" {
       unreadable      0       1       0
 
     Loads that hid a warm spell behind a good average: 1
-      spell\u{fffd}: the mean was 4.0 C, but probe 1 was warm for 0h45m and reached 20.0 C
+      spell\u{fffd}: the mean was 4.0 C, but probe 1 was warm for 0h30m and reached 20.0 C
 
     """
 }

@@ -76,6 +76,7 @@ pub fn spans_of(readings: Readings, trip: Trip, allowed_gap: Minutes) -> List<Sp
 
   var spans = List<Span>(), last = Mark { at: trip.departed, celsius: none }
   for index, reading in readings {
+    invariant spans.sum(span => span.to - span.from) == last.at - trip.departed
     invariant if is_always_heard(readings, trip, allowed_gap) {
       spans.all(span => span.celsius is not none)
     }
@@ -98,39 +99,29 @@ pub fn spans_of(readings: Readings, trip: Trip, allowed_gap: Minutes) -> List<Sp
     if not trip.includes(reading) { continue }
     next = Mark { at: reading.at, celsius: reading.celsius }
     proof neighbors_decide(readings, trip, allowed_gap, last, next)
-    spans.append(spans_between(last, next, allowed_gap))
+    prove next.at - last.at <= allowed_gap or not is_heard_after(readings, last.at, allowed_gap)
+    if span_between(last, next, allowed_gap) is some(span) { spans.push(span) }
     last = next
   }
 
   arrival = Mark { at: trip.arrived, celsius: none }
   proof neighbors_decide(readings, trip, allowed_gap, last, arrival)
-  spans.append(spans_between(last, arrival, allowed_gap))
+  if span_between(last, arrival, allowed_gap) is some(span) { spans.push(span) }
   spans
 }
 
 // A reading, or else one of the trip's ends, which has no temperature.
 data Mark { at: Minute, celsius: Celsius? }
 
-// Each minute takes the nearer reading, and a tie goes to the earlier one. But a fall only counts
-// from when it's read. A trip that ended just before then would be charged at the warmer reading
-// throughout, so backdating the colder one would give shelf life back.
+// Nobody knows when the temperature changed between two readings, so the first holds until the
+// second is taken. Only the minutes that follow the departure, with no reading yet, look ahead.
 //
 // A silence is one span, and all of it is unknown.
-fn spans_between(first: Mark, second: Mark, allowed_gap: Minutes) -> List<Span> {
+fn span_between(first: Mark, second: Mark, allowed_gap: Minutes) -> Span? {
   require first.at <= second.at
 
   (from, to) = (first.at, second.at)
-  if from == to { return [] }
-  if to - from > allowed_gap { return [Span { from, to, celsius: none }] }
-
-  middle = from + (to - from).ceil_div(2)
-  is_rising = first.celsius is some(earlier) and second.celsius is some(later) and earlier < later
-  if not is_rising or middle == to {
-    return [Span { from, to, celsius: first.celsius else second.celsius }]
-  }
-
-  [
-    Span { from, to: middle, celsius: first.celsius },
-    Span { from: middle, to, celsius: second.celsius },
-  ]
+  if from == to { return none }
+  if to - from > allowed_gap { return Span { from, to, celsius: none } }
+  Span { from, to, celsius: first.celsius else second.celsius }
 }

@@ -5,16 +5,9 @@ fn spans_for(readings: [(Minute, Celsius)]) -> List<(Int, Int, Celsius?)> {
   spans.map(span => (Int(span.from), Int(span.to), span.celsius))
 }
 
-test "as it warms, each minute takes the nearer reading, however unevenly they come" {
-  expect spans_for([(100, 1), (130, 2), (131, 3), (136, 4), (160, 5)]) == [
-    (100, 115, 1),
-    (115, 130, 2),
-    (130, 131, 2),
-    (131, 134, 3),
-    (134, 136, 4),
-    (136, 148, 4),
-    (148, 160, 5),
-  ]
+test "a rise counts from when it's read, however unevenly the readings come" {
+  expect spans_for([(100, 1), (130, 2), (131, 3), (136, 4), (160, 5)])
+    == [(100, 130, 1), (130, 131, 2), (131, 136, 3), (136, 160, 4)]
 }
 
 test "a fall counts from when it's read" {

@@ -156,12 +156,6 @@ proof fn minute_never_gets_cheaper(
     // A minute after the sooner trip's last reading is between the same readings as its arrival.
     prove reading_after(readings, later, minute) == reading_after(readings, later, sooner.arrived)
   }
-
-  if temperature_at(readings, sooner, product.allowed_gap, minute) is some(first) {
-    if temperature_at(readings, later, product.allowed_gap, minute) is some(second) {
-      aging.warmer_is_never_slower(product.aging, first, second)
-    }
-  }
 }
 
 proof fn warm_minutes_are_shared(

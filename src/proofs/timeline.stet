@@ -22,7 +22,9 @@ proof fn neighbors_decide(
       or (second.celsius is not none and reading.at >= second.at)
   }
 
-  claim follow_readings(spans_between(first, second, allowed_gap), readings, trip, allowed_gap)
+  claim if span_between(first, second, allowed_gap) is some(span) {
+    follow_readings([span], readings, trip, allowed_gap)
+  }
 
   // The first mark is the reading before each minute,
   prove every minute in first.at..second.at {
