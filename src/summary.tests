@@ -39,3 +39,10 @@ test "loads are counted by both verdicts, and hidden spells are named" {
 
     """
 }
+
+test "a warm reading that's charged for no minutes is still a hidden spell" {
+  var summary = Summary.new()
+  summary.add_trip("late", [0, 0, 0, 0, 20.1], true)
+  expect summary.hidden_spells
+    == ["late: the mean was 4.0 C, but probe 1 was warm for 0h00m and reached 20.1 C"]
+}
