@@ -141,6 +141,16 @@ test "a mistake in any sheet stops the run before it prints a verdict" with scen
   })
 }
 
+test "a list with no loads is refused, since blank lines aren't loads" with scenarios {
+  text = each(loads_header.trim(), loads_header, "{loads_header}\n\n", "{loads_header}\r\n")
+  name = each("loads.csv", "./loads.csv")
+  with_loads([], () => {
+    write_file("loads.csv", text)
+    expect run_command(arguments.replace("loads.csv", name))
+      == CommandResult { exit_code: 2, stderr: "shelf-life: {name}: it lists no loads\n" }
+  })
+}
+
 test "a missing sheet or option is refused" with scenarios {
   with_loads(["cold"], () => {
     expect run_command(arguments.replace("loads.csv", "x"))
