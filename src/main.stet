@@ -146,6 +146,9 @@ fn main() -> u8 {
     last read_loads returned listed and identical(loads, listed)
   }
 
+  // The list isn't empty, so 0 also means that at least one load was judged.
+  claim before print_report(loads, _) { loads.size > 0 }
+
   claim before print_report(_, loggers) {
     last cli.read<Options> returned given and loggers == given.loggers.path()
   }
