@@ -24,8 +24,6 @@
   the warmth needn't be the cause: a trip that was too long anyway is listed for one reading of 4.1 C
   against a range that ends at 4. The alternative is to list it only if it would have passed without
   its warm minutes.
-- **Is a list with no loads a mistake?** For now it isn't, and the exit code is 0. So an export that
-  lost all its rows looks like a fleet that passed.
 - **How large can a real dump be?** There's no limit for now. One that's refused memory only holds its
   own load, but one that nearly fills the machine could still get the whole run killed. A limit on
   the file's size would close that.
@@ -39,6 +37,7 @@
 5. A load whose logger can't be read is never passed, and doesn't hold up the other loads.
 6. At the probe that lost the most, no stretch ran further ahead of its average loss than the one
    that's reported.
+7. Exit code 0 from a run means that at least one load was judged, and that every load passed.
 
 ## Other rules
 - Between two rows of a table, the rate follows a straight line, and is rounded up to a thousandth.
@@ -61,6 +60,7 @@
   C module or doesn't fit in memory, and then the details go to standard error.
 - A mistake in a CSV file stops the run before any verdict. That includes a load or a product that's
   listed twice, an unknown product, a product with no table, a table with no product and a row of
-  nothing but commas.
+  nothing but commas or spaces. Empty lines are skipped. A list with no loads is reported after any
+  other mistake in the three files, and before a missing loggers' folder.
 - CSV columns may come in any order. Other columns are ignored, and so are spaces around a name or a
   value, unless they're outside its quotes.

@@ -23,7 +23,8 @@ That prints [sample/report.txt](sample/report.txt). This is one of its six made-
           1   67h12m    60h00m    0h00m  0h00m   0h00m    0.6 C    2.0 C
           2  105h24m    60h00m    0h00m  4h45m   0h00m    1.2 C   22.0 C
 
-It exits with 0 if every load passes, 1 if any doesn't, 2 for bad input and 3 if output was lost.
+It exits with 0 if every load passes, 1 if any doesn't, 2 for bad input and 3 if output was lost. A
+list with no loads is bad input.
 
 | Input | What it has |
 |-|-|
@@ -83,10 +84,11 @@ states the rules for each minute from the readings alone.
 - **Hidden warm spells.** A decoded load counts as hiding one exactly when the old verdict accepted
   it, and a probe that read warm lost too much or read past the table. The one that lost the most is
   picked.
-- **The exit code.** Once the options are accepted, it's 0 exactly when every load passed and every
-  part of the report was written. (`--help` exits with 0 too.) Each load that was read from the list is
-  judged once, on its own logger, trip and product, and an unreadable logger skips no other load.
-  Judging a decoded dump can't overflow or panic. If it's refused memory, the load is held for review.
+- **The exit code.** Once the options are accepted, it's 0 exactly when at least one load was judged,
+  every load passed and every part of the report was written. (`--help` exits with 0 too.) Each load
+  that was read from the list is judged once, on its own logger, trip and product, and an unreadable
+  logger skips no other load. Judging a decoded dump can't overflow or panic. If it's refused memory,
+  the load is held for review.
 
 The proofs start from what the CSV readers and the C module return, and stop at the verdicts and
 figures. How those are written out is only tested.

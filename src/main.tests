@@ -122,6 +122,11 @@ test "each load gets its own verdict, whatever the other loggers do" (fleet: Fle
 
     write_file("loads.csv", rows)
     result = run_command(arguments)
+    if fleet.is_empty() {
+      expect result.exit_code == 2 and result.stdout == ""
+      return
+    }
+
     expect result.exit_code == if fleet.all(file => file == :cold) { 0 } else { 1 }
     expect result.stdout.lines().filter(line => line.contains("(berries)")).join("\n")
       == expected.join("\n")
@@ -148,6 +153,20 @@ test "a list with no loads is refused, since blank lines aren't loads" with scen
     write_file("loads.csv", text)
     expect run_command(arguments.replace("loads.csv", name))
       == CommandResult { exit_code: 2, stderr: "shelf-life: {name}: it lists no loads\n" }
+  })
+}
+
+test "any other mistake in a sheet is reported before a list with no loads" with scenarios {
+  (file, text, mistake) = each(
+    ("aging.csv", "what\n", "there's no column named product"),
+    ("products.csv", products_header, "berries has an aging table, but isn't listed"),
+    ("loads.csv", "load,product\n", "there's no column named departed"),
+  )
+
+  with_loads([], () => {
+    write_file(file, text)
+    expect run_command(arguments)
+      == CommandResult { exit_code: 2, stderr: "shelf-life: {file}: {mistake}\n" }
   })
 }
 

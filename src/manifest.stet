@@ -4,7 +4,7 @@ import csv
 import time
 import ./catalog { Catalog }
 import ./product { Product }
-import ./sheet { Name, mistake_at, rows_of }
+import ./sheet { Mistake, Name, mistake_at, rows_of }
 import ./timeline { Trip }
 import ./units { Minute }
 
@@ -25,6 +25,7 @@ pub fn read_loads(text: Str, products: Catalog) -> List<Load> {
     loads.push(Load { name: row.load, product, trip: trip_of(line, row), logger: row.logger })
   }
 
+  if loads.is_empty() { fail Mistake { message: "it lists no loads" } }
   loads
 }
 

@@ -25,7 +25,6 @@ const row = "A,berries,1970-01-01T00:00:00Z,1970-01-01T02:00:00Z,a.tlog\n"
 test "a load is read with its product" {
   expect loads_of(row)
     == [Load { name: "A", product: Frozen.of(berries()), trip: two_hours, logger: "a.tlog" }]
-  expect loads_of("").is_empty()
 }
 
 test "a trip may cross time zones" {
@@ -41,6 +40,7 @@ test "the longest trip fits a logger's clock" {
 }
 
 test "a mistake in a load is refused" {
+  expect mistake_in("") == "it lists no loads"
   expect mistake_in(row + row) == "A is listed twice, on line 3"
   expect mistake_in(row.replace("berries", "kale")) == "there's no product named kale, on line 2"
   expect mistake_in(row.replace("T02", "T00")) == "arrived: must be later than departed, on line 2"
@@ -63,7 +63,7 @@ test "a large fleet doesn't need a copy of a fine table for each load" {
 
 type ProductCount = Int where 1 <= it <= 3
 type RowCount = Int where 1 <= it <= 600
-type LoadCount = Int where 0 <= it <= 600
+type LoadCount = Int where 1 <= it <= 600
 
 test "reading the sheets takes memory in proportion to their size" (
   product_count: ProductCount,
