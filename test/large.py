@@ -75,6 +75,22 @@ ONLY_THE_FIRST_IS_HELD = [
     "Loads that hid a warm spell behind a good average: 1",
 ]
 
+TOO_LARGE = "it's larger than 10,000,000 bytes"
+
+# Both of these dumps are sound. One is just at the limit, and the other has a record more.
+write_dump("full.tlog", 21, 217_391, SPELL)
+assert os.path.getsize("dumps/full.tlog") == 10_000_000
+check(
+    [("1970-05-31", "full.tlog")],
+    ["Shelf life used: 3608h00m at probe 21, of 30h00m allowed", STRETCH],
+)
+
+write_dump("big.tlog", 21, 217_392, SPELL)
+check(
+    [("1970-05-31", "big.tlog"), ("1970-01-02", "day")],
+    [f"{UNREADABLE}: big.tlog: {TOO_LARGE}", *ONLY_THE_FIRST_IS_HELD],
+)
+
 # This file is all one hole, so it takes no room on the disk.
 with open("dumps/terabyte", "wb") as file:
     file.truncate(1 << 40)
