@@ -72,6 +72,11 @@ fn read_and_assess(load: Load, loggers: Path) -> Outcome {
   claim after io.read(_, _) returned _ { Logger.decode called }
   claim if Logger.decode returned _ { result is :assessed(_) }
 
+  // However large a file is, no more than 10,000,000 bytes of it are asked for or decoded.
+  claim never uses files except [Path.resolve_inside, io.read]
+  claim before io.read(_, max_bytes) { max_bytes == 10_000_000 }
+  claim before Logger.decode(bytes, _, _) { bytes.size <= 10_000_000 }
+
   // It's judged on its own logger, trip and product.
   claim before io.read(path, _) {
     any Path.resolve_inside(folder, name) returned found {
