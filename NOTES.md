@@ -24,9 +24,6 @@
   the warmth needn't be the cause: a trip that was too long anyway is listed for one reading of 4.1 C
   against a range that ends at 4. The alternative is to list it only if it would have passed without
   its warm minutes.
-- **How large can a real dump be?** There's no limit for now. One that's refused memory only holds its
-  own load, but one that nearly fills the machine could still get the whole run killed. A limit on
-  the file's size would close that.
 
 ## Rules that must always hold
 1. A cold spell never gives back shelf life already lost.
@@ -38,6 +35,7 @@
 6. At the probe that lost the most, no stretch ran further ahead of its average loss than the one
    that's reported.
 7. Exit code 0 from a run means that at least one load was judged, and that every load passed.
+8. No logger's file, however large, costs another load its verdict.
 
 ## Other rules
 - Between two rows of a table, the rate follows a straight line, and is rounded up to a thousandth.

@@ -33,6 +33,9 @@ list with no loads is bad input.
 | `--aging` | `product`, `celsius` and `rate`, the hours of shelf life lost in one hour at that temperature |
 | `--loggers` | The dumps, in the format that [legacy/tlog.h](legacy/tlog.h) describes |
 
+A logger's file may have up to 10,000,000 bytes. A larger one is unreadable, whatever it holds, so its
+load is held for review with no old verdict, and the run goes on.
+
 ## How a load is judged
 Each probe is added up by itself. A minute takes the probe's latest reading of the trip at or before
 the minute's start, so uneven sampling is weighted by time, and it costs the table's rate for that
@@ -89,6 +92,8 @@ states the rules for each minute from the readings alone.
   that was read from the list is judged once, on its own logger, trip and product, and an unreadable
   logger skips no other load. Judging a decoded dump can't overflow or panic. If it's refused memory,
   the load is held for review.
+- **A dump's size is limited.** Each logger's file is read with a limit of 10,000,000 bytes, and the C
+  module is never given more. Whatever is read within that limit is passed to it.
 
 The proofs start from what the CSV readers and the C module return, and stop at the verdicts and
 figures. How those are written out is only tested.
@@ -101,9 +106,13 @@ figures. How those are written out is only tested.
 - Which of two equally costly stretches is shown. That's compared with a plain minute-by-minute model,
   as are the totals and verdicts, on generated dumps, tables, gaps and limits.
 - The C module, also under sanitizers, and the old verdict.
+- That a file at the limit is decoded, and that refusing a larger one takes no more memory than
+  reading one at the limit.
 - That the run goes on after a dump has crashed the C module or been refused memory.
 - Reading the CSV files, rounding a trip to whole minutes, and finding and opening each logger's file.
 - The report's text, with its reasons and longest silences, the summary's counts and list, and the
   exit codes 2 and 3.
 - Size. A year of four probes that read every minute takes about 0.3 s and 90 MB. Memory grows with
   the largest dump, by 35 to 140 bytes a reading, and with the CSV files: 100,000 loads take 45 MB.
+  A dump at the limit takes about 0.4 s. Measured by hand, a run of 440 of those leveled off at 260 MB,
+  and another 650 MB in the C module's process.

@@ -29,6 +29,8 @@ Options is cli.Cli {
   loggers as "--loggers FOLDER"
 }
 
+const max_dump_bytes = 10_000_000
+
 data BadInput { message: Text }
 
 fn read_sheet<T: Owned>(file: cli.File, parse: fn(Str) -> T fails Mistake) -> T {
@@ -64,7 +66,7 @@ fn describe_stop(stop: tasks.StopReport) -> Text {
   if stop.reason == :memory { "there isn't enough memory for it" } else { "decoding it crashed" }
 }
 
-// A logger that's missing or damaged doesn't end the run either.
+// A logger that's missing, too large or damaged doesn't end the run either.
 fn read_and_assess(load: Load, loggers: Path) -> Outcome {
   // A load is assessed only if its logger was read and decoded, and is otherwise held for review.
   claim if result is :assessed(_) { io.read returned _ and Logger.decode returned _ }
@@ -100,7 +102,11 @@ fn read_and_assess(load: Load, loggers: Path) -> Outcome {
     return :unreadable("{load.logger}: it isn't a name inside the loggers' folder")
   }
 
-  bytes = io.read(path) catch e { return :unreadable(e.unquoted()) }
+  bytes = io.read(path, max_bytes: max_dump_bytes) catch e {
+    if e.reason is not :too_large { return :unreadable(e.unquoted()) }
+    return :unreadable("{load.logger}: it's larger than {max_dump_bytes.with_commas()} bytes")
+  }
+
   dump = Logger.decode(bytes, load.product.range_low, load.product.range_high) catch damage {
     return :unreadable("{load.logger}: {damage.message}")
   }

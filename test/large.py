@@ -1,6 +1,6 @@
 #!/usr/bin/env python3
-"""Runs the built program, $PROGRAM, on a long trip, a wide logger, a large fleet and dumps that
-don't fit in memory."""
+"""Runs the built program, $PROGRAM, on a long trip, a wide logger, a large fleet, dumps on both
+sides of the limit on their size, and one that doesn't fit in memory."""
 import os
 import re
 import struct
@@ -91,24 +91,36 @@ check(
     [f"{UNREADABLE}: big.tlog: {TOO_LARGE}", *ONLY_THE_FIRST_IS_HELD],
 )
 
-# This file is all one hole, so it takes no room on the disk.
-with open("dumps/terabyte", "wb") as file:
-    file.truncate(1 << 40)
-try:
-    check(
-        [("1970-01-02", "terabyte"), ("1970-01-02", "day")],
-        [f"{UNREADABLE}: terabyte: there isn't enough memory for it", *ONLY_THE_FIRST_IS_HELD],
-        "over a memory limit",
-        STET_MEMORY="1G",
-    )
-finally:
-    os.remove("dumps/terabyte")
+# These files are all one hole, so they take no room on the disk. Refusing a larger one, whatever it
+# holds, fits in the memory that it takes to read one at the limit.
+for size, reason in [
+    (10_000_000, "it isn't a logger's dump"),
+    (10_000_001, TOO_LARGE),
+    (1 << 40, TOO_LARGE),
+]:
+    with open("dumps/hole", "wb") as file:
+        file.truncate(size)
+    try:
+        check(
+            [("1970-01-02", "hole"), ("1970-01-02", "day")],
+            [f"{UNREADABLE}: hole: {reason}", *ONLY_THE_FIRST_IS_HELD],
+            STET_MEMORY="32M",
+        )
+    finally:
+        os.remove("dumps/hole")
 
-# The C module really crashes here, since ten million readings don't fit in its process.
-write_dump("month", 255, 28 * 1440, SPELL)
+# A dump that's within the limit can still be too much for a small machine.
 check(
-    [("1970-01-29", "month"), ("1970-01-02", "day")],
-    [f"{UNREADABLE}: month: decoding it crashed", *ONLY_THE_FIRST_IS_HELD],
+    [("1970-05-31", "full.tlog"), ("1970-01-02", "day")],
+    [f"{UNREADABLE}: full.tlog: there isn't enough memory for it", *ONLY_THE_FIRST_IS_HELD],
+    "over a memory limit",
+    STET_MEMORY="32M",
+)
+
+# The C module really crashes here, since 4.5 million readings don't fit in its process.
+check(
+    [("1970-05-31", "full.tlog"), ("1970-01-02", "day")],
+    [f"{UNREADABLE}: full.tlog: decoding it crashed", *ONLY_THE_FIRST_IS_HELD],
     "the library's process ended",
-    STET_FOREIGN_MB="128",
+    STET_FOREIGN_MB="64",
 )
