@@ -1,29 +1,7 @@
 # Notes
 
 ## Open questions for the owner
-- **Should a reading just outside the trip count?** For now it doesn't, since the logger may not have
-  been with the load. So a load that read 20 C at 05:59, left at 06:00 and read 0 C at 06:29 is charged
-  for those 29 minutes at 0 C, and can pass where leaving a minute sooner would have it rejected.
-  Likewise only the part of a silence that's in the trip counts: one from 05:31 to 06:29 passes a gap
-  of 30 minutes. Using the readings on either side of the trip would be stricter on both.
-- **Should a silence keep the loss of its first minutes?** For now it doesn't. Once it passes the
-  allowed gap, all of it is unknown, so a later arrival can show a lower loss, marked "at least". That
-  can turn REJECT into REVIEW, but never into PASS.
-- **Is there a real logger format?** No C module or dump came with the brief, so legacy/ was written
-  first, with a format of its own. The fleet's real decoder would replace that folder and its glue.
-- **Is "a supplied table for each probe" one table per probe?** It's read as one table per product,
-  with the aging added up for each probe. The probe that lost the most speaks for the load.
-- **Should a brief freeze be tolerated?** For now, one reading at or below the product's freezing
-  point rejects the load.
-- **How long is "the stretch that cost the most"?** By plain cost it would always be the whole trip.
-  It's read as the stretch whose loss ran furthest ahead of that probe's average for the trip.
-  Only the probe that lost the most is searched. If that one was steady, the whole trip is shown, even
-  though a colder probe had a sharp spell. The alternative is the sharpest stretch at any probe.
-- **Does a harmless warm spell count as hidden?** For now it doesn't. A load is listed only if the
-  mean accepted it, and a probe that read warm lost too much or was too warm for the table. But
-  the warmth needn't be the cause: a trip that was too long anyway is listed for one reading of 4.1 C
-  against a range that ends at 4. The alternative is to list it only if it would have passed without
-  its warm minutes.
+None.
 
 ## Rules that must always hold
 1. A cold spell never gives back shelf life already lost.
@@ -43,15 +21,30 @@
 - A table is refused if it repeats a temperature, or if its rate falls as it gets warmer. For produce
   that's hurt by chilling, set `freezes_at` to where that harm begins.
 - Temperatures have at most one decimal place. Rates have three, and run from 0 to 1,000,000.
-- Readings from outside the trip are left out of the new verdict. The old one still averages the whole
-  dump, across all probes, and rounds to a tenth before it compares.
+- There's one aging table for each product, and the aging is added up for each probe. The probe that
+  lost the most speaks for the load.
+- Readings from outside the trip are left out of the new verdict, however near its ends they are. The
+  old one still averages the whole dump, across all probes, and rounds to a tenth before it compares.
+- Only the part of a silence that's in the trip counts. So one from 05:31 to 06:29 passes a gap of 30
+  minutes, if the load left at 06:00.
+- Once a silence passes the allowed gap, even its first minutes are unknown. So a later arrival can
+  show a lower loss, marked "at least". That can turn REJECT into REVIEW, but never into PASS.
+- No freeze is too brief to count. One reading at or below the product's freezing point rejects the load.
 - A probe with no readings from the trip is all unknown, even if the trip is shorter than the gap.
 - A trip is widened to whole minutes, and a reading at either end of that counts. So an arrival at
   06:00:01 takes in the reading at 06:01. A trip can't start before 1970.
 - The report shows times in UTC, and rounds losses up to a whole minute. But if the allowed loss has
   part of a minute, it and the loss beside it are exact, as in 2h00.6m.
+- The costliest stretch is the one whose loss ran furthest ahead of its probe's average for the trip.
+  Only the probe that lost the most is searched. If that one was steady, the whole trip is shown, even
+  though a colder probe had a sharp spell.
 - A stretch's average rate is rounded up to a thousandth. Of stretches that tie, the longest is shown,
   and then the earliest. Of probes that tie, the first is.
+- A load is listed as hiding a warm spell only if the mean accepted it, and a probe that read warm lost
+  too much or was too warm for the table. The warmth needn't be the cause: a trip that was too long
+  anyway is listed for one reading of 4.1 C against a range that ends at 4. If the warm readings were
+  charged for no minutes, the line says "warm for 0h00m".
+- The dumps' format is the one in legacy/tlog.h. Another decoder would replace that folder and its glue.
 - A logger's path may be relative to the loggers' folder, or absolute. If it has `..` as a part, or
   leads out of that folder, even by a link, that logger is unreadable.
 - A dump with any damage is unreadable as a whole, and has no old verdict. So is one that crashes the

@@ -56,8 +56,7 @@ and Warmest, for freezing, for passing the table's end and for the list of hidde
 | PASS | Otherwise |
 
 The costliest stretch is the unbroken run of measured time that lost the most beyond the probe's own
-average rate, at the probe that lost the most. [NOTES.md](NOTES.md) has the finer rules, and the
-questions that the brief leaves open.
+average rate, at the probe that lost the most. [NOTES.md](NOTES.md) has the finer rules.
 
 ## What's proved
 These hold for any readings that the decoder returns, and any table, limits and trip, provided that
