@@ -81,6 +81,7 @@ pub fn spans_of(readings: Readings, trip: Trip, allowed_gap: Minutes) -> List<Sp
       spans.all(span => span.celsius is not none)
     }
 
+    // `last` is the latest reading of the trip so far, if there has been one.
     invariant every earlier in readings[..index] {
       if trip.includes(earlier) { earlier.at <= last.at and last.celsius is not none }
     }
@@ -89,6 +90,7 @@ pub fn spans_of(readings: Readings, trip: Trip, allowed_gap: Minutes) -> List<Sp
       every minute in trip.departed..last.at { is_heard_after(readings, minute, allowed_gap) }
     }
 
+    // The spans so far are final: no later reading changes them.
     invariant follow_readings(spans, readings, trip, allowed_gap)
     invariant if last.celsius is some(celsius) {
       any earlier in readings[..index] { earlier.at == last.at and earlier.celsius == celsius }
