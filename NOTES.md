@@ -14,6 +14,10 @@ None.
    that's reported.
 7. Exit code 0 from a run means that at least one load was judged, and that every load passed.
 8. No logger's file, however large, costs another load its verdict.
+9. Every warm minute is in exactly one spell, so a probe's spells, shown or not, add up to its Warm
+   time.
+10. A probe's extra is exactly what it would have saved had each warm minute been at `range_high`.
+11. Neither `--spells` nor the threshold for hidden spells changes a verdict.
 
 ## Other rules
 - Between two rows of a table, the rate follows a straight line, and is rounded up to a thousandth.
@@ -40,10 +44,18 @@ None.
   though a colder probe had a sharp spell.
 - A stretch's average rate is rounded up to a thousandth. Of stretches that tie, the longest is shown,
   and then the earliest. Of probes that tie, the first is.
-- A load is listed as hiding a warm spell only if the mean accepted it, and a probe that read warm lost
-  too much or was too warm for the table. The warmth needn't be the cause: a trip that was too long
-  anyway is listed for one reading of 4.1 C against a range that ends at 4. If the warm readings were
-  charged for no minutes, the line says "warm for 0h00m".
+- Extras are added and compared exactly, and always printed rounded up to a whole minute. So the printed
+  parts may add up to more than the printed total, and a load that shows just the threshold may be
+  under it.
+- Of spells that tie for the most extra, the earlier is shown. "Others" appears only if some spells are
+  shown and some aren't.
+- Only an unknown minute of the trip makes the spell beside it cost "at least". The trip's ends don't.
+- A spell counts even if its extra is nothing, as where the table is flat. A threshold of 0 lists every
+  load that the mean accepted and that has a spell, and none that has no spell.
+- A reading that's charged for no minutes makes no spell, so it can't get a load listed, even if it's
+  past the table's end. But "reached" in the list is the probe's Warmest, which may be such a reading.
+- The list names the probe with the most extra of those that qualify, or the first of those that tie.
+  Loads that tie keep the order of LOADS.
 - The dumps' format is the one in legacy/tlog.h. Another decoder would replace that folder and its glue.
 - A logger's path may be relative to the loggers' folder, or absolute. If it has `..` as a part, or
   leads out of that folder, even by a link, that logger is unreadable.
