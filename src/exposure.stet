@@ -14,6 +14,7 @@ import ./minutes {
 import ./product { Product }
 import ./timeline { Span, Trip, are_consecutive, cover, follow_readings, is_heard_after, spans_of }
 import ./units { Celsius, Minutes, Reading, Readings }
+import ./warmth { Spell, spells_of }
 
 pub data Exposure {
   lost: Life,  // Unknown minutes add nothing, so with any of those, the true loss is higher.
@@ -25,6 +26,7 @@ pub data Exposure {
   coldest: Celsius?,
   warmest: Celsius?,
   costliest: Stretch?,  // There's none if nothing was measured.
+  spells: List<Spell>,
 }
 
 // Each total is what the readings give, taken one minute at a time.
@@ -111,6 +113,7 @@ pub fn exposure_of(readings: Readings, trip: Trip, product: Product) -> Exposure
     coldest: temperatures.min(),
     warmest: temperatures.max(),
     costliest,
+    spells: spells_of(spans, product),
   }
 }
 

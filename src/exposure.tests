@@ -1,5 +1,6 @@
 import ./fixtures { berries, every_half_hour, readings_at, two_hours }
 import ./units { Degrees, Reading }
+import ./warmth { extra_of }
 
 fn exposure_for(readings: Readings) -> Exposure { exposure_of(readings, two_hours, berries()) }
 
@@ -90,6 +91,23 @@ test "a reading lasts as long when it's warm as when it's cold" (steps: List<(Wa
   second = exposure_of(opposites, trip, berries())
   expect first.warm + second.warm == first.measured
   expect first.lost + second.lost == Life(first.measured * (9 + 1))
+}
+
+test "the spells add up to the warm time, and to what staying in range would have saved" (
+  steps: List<(Wait, i8)>,
+) {
+  var readings = List<Reading>(), in_range = List<Reading>(), now = 0
+  for (wait, half_degrees) in steps {
+    now += wait
+    celsius = Degrees.units(Int(half_degrees) * 5)
+    readings.push(Reading { at: now, celsius })
+    in_range.push(Reading { at: now, celsius: min(celsius, berries().range_high) })
+  }
+
+  trip = Trip { departed: 0, arrived: now + 1 }
+  exposure = exposure_of(readings, trip, berries())
+  expect exposure.spells.sum(spell => spell.to - spell.from) == exposure.warm
+  expect extra_of(exposure.spells) == exposure.lost - exposure_of(in_range, trip, berries()).lost
 }
 
 fn costliest_of(temperatures: [Celsius]) -> Stretch? {

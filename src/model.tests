@@ -14,6 +14,8 @@ pub data Sample { minute: Int, tenths: Int }
 
 pub data Stretch { from: Int, to: Int, lost: Int, warmest: Int }
 
+pub data Spell { from: Int, to: Int, warmest: Int, extra: Int, is_partial: Bool }
+
 // What one probe went through.
 pub data Totals {
   lost: Int,
@@ -22,6 +24,7 @@ pub data Totals {
   warm: Int,
   frozen: Int,
   stretch: Stretch?,
+  spells: List<Spell>,
 }
 
 // This is the mean of the rates on either side, weighted by how near they are.
@@ -60,8 +63,33 @@ pub fn Rules.totals_of(self, samples: [Sample], departed: Int, arrived: Int) -> 
     } else {
       @stretch_of(minutes, departed, lost.ceil_div(known.size))
     },
+    spells: @spells_of(minutes, departed),
   }
 }
+
+fn Rules.spells_of(self, minutes: [Int?], departed: Int) -> List<Spell> {
+  var spells = List<Spell>()
+  for offset, temperature in minutes {
+    tenths = temperature else continue
+    if tenths <= range_high { continue }
+
+    minute = departed + offset
+    if spells.last()?.to != minute {
+      spells.push(Spell { from: minute, to: minute, warmest: tenths, extra: 0, is_partial: false })
+    }
+
+    edit spell = spells[spells.size - 1]
+    spell.to += 1
+    spell.warmest = max(spell.warmest, tenths)
+    spell.extra += @rate(tenths) - @rate(range_high)
+    nearby = minutes[max(offset - 1, 0)..min(offset + 2, minutes.size)]
+    if nearby.any(other => other is none) or @is_past_table(tenths) { spell.is_partial = true }
+  }
+
+  spells
+}
+
+fn Rules.is_past_table(self, tenths: Int) -> Bool { @points.all(point => tenths > point.tenths) }
 
 // Tries every start and every end.
 fn Rules.stretch_of(self, minutes: [Int?], departed: Int, average: Int) -> Stretch? {
@@ -87,9 +115,7 @@ pub fn Rules.verdict_of(self, probes: [List<Sample>], totals: [Totals]) -> Str {
   if totals.any(probe => probe.lost > @allowed_loss) { return "reject" }
   if all_samples.any(sample => sample.tenths <= freezes_at) { return "reject" }
   if totals.any(probe => probe.unknown > 0) { return "review" }
-  if all_samples.any(sample => @points.all(point => sample.tenths > point.tenths)) {
-    return "review"
-  }
+  if all_samples.any(sample => @is_past_table(sample.tenths)) { return "review" }
 
   "pass"
 }

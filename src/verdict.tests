@@ -183,5 +183,12 @@ fn totals_of(exposure: Exposure) -> model.Totals {
       lost: stretch.lost.units,
       warmest: stretch.warmest.units,
     }),
+    spells: exposure.spells.map(spell => model.Spell {
+      from: spell.from,
+      to: spell.to,
+      warmest: spell.warmest.units,
+      extra: spell.extra.units,
+      is_partial: spell.is_partial,
+    }),
   }
 }

@@ -1,0 +1,57 @@
+// A probe's warm spells, and what they cost beyond the top of the product's range.
+import ./aging { Life }
+import ./loss { loss_over }
+import ./product { Product }
+import ./timeline { Span, are_consecutive }
+import ./units { Celsius, Minute }
+
+// A whole, unbroken run of warm minutes.
+pub data Spell {
+  from: Minute,
+  to: Minute,
+  warmest: Celsius,
+  extra: Life,       // What its minutes lost, less what they'd have lost at `range_high`.
+  is_partial: Bool,  // It may have cost more than that.
+}
+
+// They're in time order.
+pub fn spells_of(spans: [Span], product: Product) -> List<Spell> {
+  proved require are_consecutive(spans)
+
+  var spells = List<Spell>(), start = 0
+  for index, span in spans {
+    end = index + 1
+    if not is_warm_span(span, product) {
+      start = end
+    } else if end == spans.size or not is_warm_span(spans[end], product) {
+      spells.push(spell_over(spans, start, end, product))
+      start = end
+    }
+  }
+
+  spells
+}
+
+fn is_warm_span(span: Span, product: Product) -> Bool {
+  span.celsius is some(celsius) and product.is_warm(celsius)
+}
+
+fn spell_over(spans: [Span], start: Size, end: Size, product: Product) -> Spell {
+  proved require are_consecutive(spans) and start < end <= spans.size
+
+  run = spans[start..end]
+  (from, to) = (spans[start].from, spans[end - 1].to)
+  warmest = run.filter_map(span => span.celsius).max() else panic("a spell is measured")
+  borders_silence = (start > 0 and spans[start - 1].celsius is none)
+    or (end < spans.size and spans[end].celsius is none)
+
+  Spell {
+    from,
+    to,
+    warmest,
+    extra: loss_over(run, product.aging) - product.aging.rate_at(product.range_high) * (to - from),
+    is_partial: borders_silence or warmest > product.aging.warmest(),
+  }
+}
+
+pub fn extra_of(spells: [Spell]) -> Life { spells.sum(spell => spell.extra) }
