@@ -16,6 +16,8 @@ S-102 (strawberries): REJECT
   Probe     Used  Measured  Unknown   Warm  Frozen  Coldest  Warmest
       1   67h12m    60h00m    0h00m  0h00m   0h00m    0.6 C    2.0 C
       2  105h24m    60h00m    0h00m  4h45m   0h00m    1.2 C   22.0 C
+  Warm spells at probe 2: 1, cost 29h13m extra in 4h45m, which put it over the limit
+    2027-01-05 12:15 to 2027-01-05 17:00 UTC, up to 22.0 C, cost 29h13m extra in 4h45m
 
 S-103 (strawberries): REVIEW
   Trip: 2027-01-04 06:00 to 2027-01-06 18:00 UTC, 60h00m
@@ -45,6 +47,8 @@ L-202 (lettuce): PASS
   Costliest stretch: 2027-01-04 06:00 to 2027-01-04 08:00 UTC, up to 6.5 C, cost 3h17m in 2h00m
   Probe    Used  Measured  Unknown    Warm  Frozen  Coldest  Warmest
       1  15h08m    10h00m    0h00m  10h00m   0h00m    4.6 C    6.5 C
+  Warm spells at probe 1: 1, cost 1h08m extra in 10h00m
+    2027-01-04 06:00 to 2027-01-04 16:00 UTC, up to 6.5 C, cost 1h08m extra in 10h00m
 
 L-203 (lettuce): REVIEW
   Trip: 2027-01-04 06:00 to 2027-01-06 06:00 UTC, 48h00m

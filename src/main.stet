@@ -114,6 +114,17 @@ fn read_and_assess(load: Load, loggers: Path) -> Outcome {
   :assessed(assess(dump, load.trip, load.product))
 }
 
+fn print_load(load: Load, outcome: Outcome, spell_limit: Size) {
+  var text = report.describe(load, outcome)
+  if outcome is :assessed(assessment) {
+    for probe in assessment.probes {
+      text.add(report.describe_spells(probe, load.product, spell_limit))
+    }
+  }
+
+  io.write_stdout(text + "\n")
+}
+
 // Returns whether every load passed. Only one logger's readings are in memory at a time.
 fn print_report(loads: [Load], loggers: Path) -> Bool {
   // No load is skipped, whatever came of those before it, unless the output is lost.
@@ -136,7 +147,7 @@ fn print_report(loads: [Load], loggers: Path) -> Bool {
   var summary = Summary.new()
   for load in loads {
     outcome = examine(load, loggers)
-    io.write_stdout(report.describe(load, outcome) + "\n")
+    print_load(load, outcome, 3)
     summary.add(load, outcome)
   }
 

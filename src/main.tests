@@ -253,6 +253,8 @@ test "one warm reading is charged until the next reading, and no longer" with sc
       Costliest stretch: 2025-09-01 11:30 to 2025-09-01 12:00 UTC, up to 26.0 C, cost 7h54m in 0h30m
       Probe   Used  Measured  Unknown   Warm  Frozen  Coldest  Warmest
           1  9h04m     1h30m    0h00m  0h30m   0h00m    1.0 C   26.0 C
+      Warm spells at probe 1: 1, cost 7h05m extra in 0h30m
+        2025-09-01 11:30 to 2025-09-01 12:00 UTC, up to 26.0 C, cost 7h05m extra in 0h30m
 
     Verdicts compared:
       Old verdict  PASS  REVIEW  REJECT
@@ -282,6 +284,11 @@ test "each probe holds its own readings, however unevenly they come" with scenar
       Probe   Used  Measured  Unknown   Warm  Frozen  Coldest  Warmest
           1  2h29m     1h15m    0h00m  0h44m   0h00m    1.0 C   10.0 C
           2  2h51m     1h15m    0h00m  0h24m   0h00m    0.0 C   12.0 C
+      Warm spells at probe 1: 2, cost 0h37m extra in 0h44m
+        2025-10-21 06:07 to 2025-10-21 06:31 UTC, up to 10.0 C, cost 0h06m extra in 0h24m
+        2025-10-21 06:55 to 2025-10-21 07:15 UTC, up to 10.0 C, cost 0h32m extra in 0h20m
+      Warm spells at probe 2: 1, cost 1h01m extra in 0h24m
+        2025-10-21 06:31 to 2025-10-21 06:55 UTC, up to 12.0 C, cost 1h01m extra in 0h24m
 
     Verdicts compared:
       Old verdict  PASS  REVIEW  REJECT
@@ -401,6 +408,8 @@ test "a trip's first minutes take its first reading, and not one from before it"
       Costliest stretch: 2025-10-20 17:45 to 2025-10-20 18:00 UTC, up to 5.0 C, cost 0h27m in 0h15m
       Probe   Used  Measured  Unknown   Warm  Frozen  Coldest  Warmest
           1  1h20m     1h00m    0h00m  0h15m   0h00m    1.0 C    5.0 C
+      Warm spells at probe 1: 1, cost 0h03m extra in 0h15m
+        2025-10-20 17:45 to 2025-10-20 18:00 UTC, up to 5.0 C, cost 0h03m extra in 0h15m
 
     Verdicts compared:
       Old verdict  PASS  REVIEW  REJECT
@@ -430,6 +439,8 @@ test "a reading just before a silence that's too long is charged for no minutes"
       Probe 1 was silent for 0h31m, and the allowed gap is 0h30m.
       Probe   Used  Measured  Unknown   Warm  Frozen  Coldest  Warmest
           1  3h03m     1h29m    0h31m  0h59m   0h00m    1.0 C   10.0 C
+      Warm spells at probe 1: 1, cost at least 0h52m extra in 0h59m
+        2025-09-01 16:01 to 2025-09-01 17:00 UTC, up to 10.0 C, cost at least 0h52m extra in 0h59m
 
     Verdicts compared:
       Old verdict  PASS  REVIEW  REJECT

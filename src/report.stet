@@ -7,7 +7,10 @@ import ./manifest { Load }
 import ./product { Product }
 import ./units { Celsius }
 import ./verdict { Assessment, Outcome, Probe }
-import ./wording { duration, exact_text, loss_beside_limit, loss_text, period, stretch_text }
+import ./warmth { select_costliest }
+import ./wording {
+  cost_text, duration, exact_text, loss_beside_limit, loss_text, period, spell_text, stretch_text,
+}
 
 pub fn describe(load: Load, outcome: Outcome) -> Text {
   trip = load.trip
@@ -21,6 +24,23 @@ pub fn describe(load: Load, outcome: Outcome) -> Text {
   var text = printf.replace_control_chars(heading) + "\n"
   text.add("  Trip: {period(trip.departed, trip.arrived)}, {duration(trip.minutes())}\n")
   for line in details { text.add("  {printf.replace_control_chars(line)}\n") }
+  text
+}
+
+// Shows up to `limit` of the probe's spells, or nothing if it has none.
+pub fn describe_spells(probe: Probe, product: Product, limit: Size) -> Text {
+  spells = probe.exposure.spells
+  if spells.is_empty() { return "" }
+
+  ending = if probe.was_tipped_over(product) { ", which put it over the limit" } else { "" }
+  var text = "  Warm spells at probe {probe.number}: {spells.size}, {cost_text(spells)}{ending}\n"
+
+  selection = select_costliest(spells, limit)
+  for spell in selection.shown { text.add("    {spell_text(spell)}\n") }
+  if not selection.shown.is_empty() and not selection.others.is_empty() {
+    text.add("    Others: {selection.others.size}, {cost_text(selection.others)}\n")
+  }
+
   text
 }
 

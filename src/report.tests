@@ -111,3 +111,40 @@ test "a name can't forge a line of the report" {
 
     """
 }
+
+fn spells_report(readings: Readings, limit: Size, product: Product = berries()) -> Text {
+  dump = Dump { probes: [readings], mean_verdict: MeanVerdict { mean: 0, is_accepted: true } }
+  describe_spells(verdict.assess(dump, two_hours, product).probes[0], product, limit)
+}
+
+test "a probe with no spells has no lines for them" {
+  expect spells_report(every_half_hour([4, 4, 4, 4, 20]), 3) == ""
+}
+
+test "extras are rounded after they're added, and a sum is in doubt if one of its spells is" {
+  readings = readings_at([(0, 4.1), (1, 0), (2, 10), (12, 0), (20, 4.1), (21, 0)])
+  expect spells_report(readings, 0)
+    == "  Warm spells at probe 1: 3, cost at least 0h13m extra in 0h12m\n"
+  expect spells_report(readings, 1) == """
+      Warm spells at probe 1: 3, cost at least 0h13m extra in 0h12m
+        1970-01-01 00:02 to 1970-01-01 00:12 UTC, up to 10.0 C, cost 0h12m extra in 0h10m
+        Others: 2, cost at least 0h01m extra in 0h02m
+
+    """
+  expect spells_report(readings, 2) == """
+      Warm spells at probe 1: 3, cost at least 0h13m extra in 0h12m
+        1970-01-01 00:00 to 1970-01-01 00:01 UTC, up to 4.1 C, cost 0h01m extra in 0h01m
+        1970-01-01 00:02 to 1970-01-01 00:12 UTC, up to 10.0 C, cost 0h12m extra in 0h10m
+        Others: 1, cost at least 0h01m extra in 0h01m
+
+    """
+  expect not spells_report(readings, 3).contains("Others")
+}
+
+test "spells put a probe over the limit only if it would have been within it without them" {
+  // It loses 180 minutes, of which 36 are extra.
+  (allowed_loss, is_tipped) =
+    each((Life(180), false), (Life(179.999), true), (Life(144), true), (Life(143.999), false))
+  text = spells_report(every_half_hour([0, 10, 0, 0, 0]), 0, Product { ..berries(), allowed_loss })
+  expect text.ends_with(" extra in 0h30m, which put it over the limit\n") == is_tipped
+}

@@ -5,6 +5,7 @@ import ./minutes { has_unknown_minute, is_true_stretch, is_unbeaten, is_warm, tr
 import ./product { Product }
 import ./timeline { Trip, is_always_heard, is_heard_after }
 import ./units { Readings }
+import ./warmth { extra_of }
 
 pub type Verdict = pass | review | reject
 
@@ -157,6 +158,11 @@ fn verdict_on(probes: [Probe]) -> Verdict {
   }
 
   :pass
+}
+
+// It lost more than is allowed, and wouldn't have but for its warm spells.
+pub fn Probe.was_tipped_over(self, product: Product) -> Bool {
+  @findings.lost_too_much and @exposure.lost - extra_of(@exposure.spells) <= product.allowed_loss
 }
 
 // The probe that speaks for the load.

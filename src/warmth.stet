@@ -55,3 +55,12 @@ fn spell_over(spans: [Span], start: Size, end: Size, product: Product) -> Spell 
 }
 
 pub fn extra_of(spells: [Spell]) -> Life { spells.sum(spell => spell.extra) }
+
+pub data Selection { shown: List<Spell>, others: List<Spell> }
+
+// Shows the spells with the most extra, in time order. Of those that tie, the earlier is chosen.
+pub fn select_costliest(spells: [Spell], limit: Size) -> Selection {
+  var others = spells.sorted_by(spell => (spell.extra, -spell.from))
+  shown = others.split_off(max(others.size - limit, 0))
+  Selection { shown: shown.sorted_by(spell => spell.from), others }
+}

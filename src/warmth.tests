@@ -46,3 +46,23 @@ test "the longest spell at the highest rate doesn't overflow" {
   expect extra_of(spells_of(spans, Product { ..berries(), aging: aging.Table(rows) }))
     == 4_294_967_295_000_000
 }
+
+// Each is a minute long, and starts at ten times its position.
+fn spells_costing(extras: [Life]) -> List<Spell> {
+  List.filled_by(extras.size, index => {
+    Spell {
+      from: index * 10,
+      to: index * 10 + 1,
+      warmest: 5,
+      extra: extras[index],
+      is_partial: false,
+    }
+  })
+}
+
+test "the costliest spells are shown in time order, and of those that tie the earlier" {
+  (limit, starts) = each((0, ""), (1, "30"), (2, "10 30"), (3, "0 10 30"), (9, "0 10 20 30"))
+  selection = select_costliest(spells_costing([1.001, 1.002, 1.001, 5]), limit)
+  expect selection.shown.map(spell => "{spell.from}").join(" ") == starts
+  expect selection.others.size == 4 - selection.shown.size
+}

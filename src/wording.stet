@@ -3,6 +3,7 @@ import time
 import ./aging { Life }
 import ./loss { Stretch }
 import ./units { Minute }
+import ./warmth { Spell, extra_of }
 
 pub fn duration(minutes: Int) -> Text { "{minutes / 60}h{(minutes % 60).zero_pad(2)}m" }
 
@@ -26,6 +27,20 @@ pub fn period(from: Minute, to: Minute) -> Text { "{minute_text(from)} to {minut
 pub fn stretch_text(stretch: Stretch) -> Text {
   cost = "cost {loss_text(stretch.lost)} in {duration(stretch.to - stretch.from)}"
   "{period(stretch.from, stretch.to)}, up to {stretch.warmest} C, {cost}"
+}
+
+pub fn spell_text(spell: Spell) -> Text {
+  "{period(spell.from, spell.to)}, up to {spell.warmest} C, {cost_text([spell])}"
+}
+
+pub fn cost_text(spells: [Spell]) -> Text {
+  "cost {extra_text(spells)} in {duration(spells.sum(spell => spell.to - spell.from))}"
+}
+
+// The extras are added up before they're rounded.
+pub fn extra_text(spells: [Spell]) -> Text {
+  extra = "{loss_text(extra_of(spells))} extra"
+  if spells.any(spell => spell.is_partial) { "at least {extra}" } else { extra }
 }
 
 fn minute_text(minute: Minute) -> Text {
