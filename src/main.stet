@@ -1,4 +1,4 @@
-// shelf-life LOADS --products FILE --aging FILE --loggers FOLDER
+// shelf-life LOADS --products FILE --aging FILE --loggers FOLDER [--spells N]
 //
 // Reads the files, has each load assessed, and prints the report. Only this module touches files.
 import cli
@@ -16,17 +16,21 @@ import ./verdict { Outcome, assess }
 // Judges refrigerated loads by the shelf life that they lost in transit.
 // Exits with 0 if every load passes, 1 if any doesn't, 2 for bad input and 3 if output was lost.
 data Options {
-  loads: cli.File,     // a CSV of load, product, departed, arrived and logger
-  products: cli.File,  // a CSV of each product's range and limits
-  aging: cli.File,     // a CSV of product, celsius and rate
-  loggers: cli.File,   // the folder that has the loggers' dumps
+  loads: cli.File,         // a CSV of load, product, departed, arrived and logger
+  products: cli.File,      // a CSV of each product's range and limits
+  aging: cli.File,         // a CSV of product, celsius and rate
+  loggers: cli.File,       // the folder that has the loggers' dumps
+  spells: SpellLimit = 3,  // show up to N warm spells at each probe
 }
+
+type SpellLimit = Int where 0 <= it <= 1000
 
 Options is cli.Cli {
   loads as "LOADS",
   products as "--products FILE",
   aging as "--aging FILE",
-  loggers as "--loggers FOLDER"
+  loggers as "--loggers FOLDER",
+  spells as "--spells N"
 }
 
 const max_dump_bytes = 10_000_000
@@ -114,7 +118,7 @@ fn read_and_assess(load: Load, loggers: Path) -> Outcome {
   :assessed(assess(dump, load.trip, load.product))
 }
 
-fn print_load(load: Load, outcome: Outcome, spell_limit: Size) {
+fn print_load(load: Load, outcome: Outcome, spell_limit: SpellLimit) {
   var text = report.describe(load, outcome)
   if outcome is :assessed(assessment) {
     for probe in assessment.probes {
@@ -126,7 +130,7 @@ fn print_load(load: Load, outcome: Outcome, spell_limit: Size) {
 }
 
 // Returns whether every load passed. Only one logger's readings are in memory at a time.
-fn print_report(loads: [Load], loggers: Path) -> Bool {
+fn print_report(loads: [Load], loggers: Path, spell_limit: SpellLimit) -> Bool {
   // No load is skipped, whatever came of those before it, unless the output is lost.
   claim before examine(load, folder) {
     loads.get(examine.calls.size) is some(next) and identical(load, next) and folder == loggers
@@ -147,7 +151,7 @@ fn print_report(loads: [Load], loggers: Path) -> Bool {
   var summary = Summary.new()
   for load in loads {
     outcome = examine(load, loggers)
-    print_load(load, outcome, 3)
+    print_load(load, outcome, spell_limit)
     summary.add(load, outcome)
   }
 
@@ -164,21 +168,21 @@ fn main() -> u8 {
   claim if cli.read returned _ { (result == 0) == (print_report returned true) }
   claim result != 0 or print_report returned true or cli.read failed _
   claim if print_report returned false { result == 1 }
-  claim before print_report(loads, _) {
+  claim before print_report(loads, _, _) {
     last read_loads returned listed and identical(loads, listed)
   }
 
   // The list isn't empty, so 0 also means that at least one load was judged.
-  claim before print_report(loads, _) { loads.size > 0 }
+  claim before print_report(loads, _, _) { loads.size > 0 }
 
-  claim before print_report(_, loggers) {
+  claim before print_report(_, loggers, _) {
     last cli.read<Options> returned given and loggers == given.loggers.path()
   }
 
   options = cli.read<Options>("shelf-life") catch e { return cli.report(e) }
   loads = read_loads(options) catch e { return report_error(2, e.message) }
   check_folder(options.loggers) catch e { return report_error(2, e.message) }
-  all_passed = print_report(loads, options.loggers.path()) catch e {
+  all_passed = print_report(loads, options.loggers.path(), options.spells) catch e {
     return report_error(3, "the report is incomplete: {e.unquoted()}")
   }
 

@@ -179,6 +179,37 @@ test "a missing sheet or option is refused" with scenarios {
   })
 }
 
+test "--spells says how many are shown at each probe, and changes no verdict" with scenarios {
+  (option, shown, has_others) = each(
+    ("", 3, true),
+    (" --spells 0", 0, false),
+    (" --spells 1", 1, true),
+    (" --spells 4", 4, false),
+    (" --spells 1000", 4, false),
+  )
+
+  with_loads(["choppy"], () => {
+    records = List.filled_by(9, index => (index * 15, List.filled(1, i16(index % 2 * 60))))
+    write_file("dumps/choppy", dump_of(1, records))
+    result = run_command(arguments + option)
+    expect_lines(result, 0, [
+      "L-choppy (berries): PASS",
+      "  Warm spells at probe 1: 4, cost 0h24m extra in 1h00m",
+    ])
+    expect result.stdout.count("up to 6.0 C, cost 0h06m extra in 0h15m") == shown
+    expect result.stdout.contains("Others") == has_others
+  })
+}
+
+test "--spells takes only a whole number from 0 to 1000" with scenarios {
+  value =
+    each("-1", "1001", "99999999999999999999", "1.5", "1.0", "1e2", "0x10", "1,000", "all", "")
+  with_loads(["cold"], () => {
+    result = run_command("{arguments} --spells {value}")
+    expect result.exit_code == 2 and result.stdout == "" and result.stderr.contains("--spells")
+  })
+}
+
 test "a loggers' folder that isn't one is refused" with scenarios {
   name = each("x", "outside")
   with_loads(["cold"], () => {
