@@ -17,6 +17,7 @@ data ProductRow {
   freezes_at: Celsius,
   allowed_loss_hours: Hours,
   allowed_gap_minutes: Minutes,
+  hidden_spell_hours: Hours?,
 }
 
 ProductRow is csv.Csv
@@ -52,7 +53,7 @@ fn describe(problem: aging.BadTable) -> Text {
 
 pub fn read_products(text: Str, tables: Tables) -> Catalog {
   var catalog = Catalog()
-  for (line, row) in rows_of<ProductRow>(text) {
+  for (line, row) in rows_of<ProductRow>(text, optional: ["hidden_spell_hours"]) {
     if catalog.has(row.product) { fail mistake_at(line, "{row.product} is listed twice") }
     catalog[row.product] = Frozen.of(product_of(line, row, tables))
   }
@@ -69,17 +70,27 @@ pub fn read_products(text: Str, tables: Tables) -> Catalog {
 
 fn product_of(line: Int, row: ProductRow, tables: Tables) -> Product {
   if row.range_low > row.range_high { fail mistake_at(line, "range_low is above range_high") }
-  if row.allowed_loss_hours < 0 { fail mistake_at(line, "allowed_loss_hours is negative") }
-  allowed_units = row.allowed_loss_hours.units.checked_mul(60)
-    else fail mistake_at(line, "allowed_loss_hours is too large")
+  allowed_loss = life_of(line, "allowed_loss_hours", row.allowed_loss_hours)
+  hidden_spell_threshold = if row.hidden_spell_hours is some(hours) {
+    life_of(line, "hidden_spell_hours", hours)
+  } else {
+    Life.units(allowed_loss.units / 20)  // This is exact, since 20 divides an hour's 60 minutes.
+  }
 
   Product {
     name: row.product,
     range_low: row.range_low,
     range_high: row.range_high,
     freezes_at: row.freezes_at,
-    allowed_loss: Life.units(allowed_units),
+    allowed_loss,
     allowed_gap: row.allowed_gap_minutes,
+    hidden_spell_threshold,
     aging: tables.get(row.product) else fail mistake_at(line, "{row.product} has no aging table"),
   }
+}
+
+fn life_of(line: Int, column: Str, hours: Hours) -> Life {
+  if hours < 0 { fail mistake_at(line, "{column} is negative") }
+  units = hours.units.checked_mul(60) else fail mistake_at(line, "{column} is too large")
+  Life.units(units)
 }

@@ -55,3 +55,27 @@ test "a mistake in a product is refused" {
   expect products_mistake("berries,0,4,-1,5,-30")
     == "allowed_gap_minutes: must be 0 to 4294967295, on line 2"
 }
+
+fn threshold_of(allowed_hours: Str, cell: Str) -> Life {
+  text = "{products_header.trim()}, hidden_spell_hours\nberries,0,4,-1,{allowed_hours},30,{cell}"
+  read_products(text, read_tables(aging_csv)).values()[0].hidden_spell_threshold
+}
+
+test "the threshold for hidden spells is given in hours" {
+  expect threshold_of("5", "0.5") == 30 and threshold_of("5", " 0.001 ") == 0.06
+  expect threshold_of("5", "0") == 0 and threshold_of("5", "100") == 6_000
+}
+
+test "a threshold that's missing or blank is exactly a twentieth of the allowed loss" {
+  expect catalog_of("berries,0,4,-1,0.001,30").values()[0].hidden_spell_threshold == 0.003
+  expect threshold_of("2.001", each("", "  ", `""`)) == 6.003
+}
+
+test "a threshold is checked like the allowed loss" {
+  cell = each("-0.001", "1000000000000000", "0.0001", "soon")
+  mistake = products_mistake("berries,0,4,-1,{cell},30")
+  expect mistake.starts_with("allowed_loss_hours")
+  expect threshold_of("5", cell) fails Mistake {
+    message: mistake.replace("allowed_loss_hours", "hidden_spell_hours"),
+  }
+}

@@ -13,6 +13,7 @@ pub fn berries() -> Product {
     freezes_at: -1,
     allowed_loss: 300,
     allowed_gap: 30,
+    hidden_spell_threshold: 15,
     aging: aging.Table([
       Row { celsius: 0, rate: 1 },
       Row { celsius: 10, rate: 3 },

@@ -9,6 +9,7 @@ pub data Product {
   freezes_at: Celsius,
   allowed_loss: Life,
   allowed_gap: Minutes,
+  hidden_spell_threshold: Life,  // Spells with this much extra are worth listing.
   aging: aging.Table,
 }
 

@@ -10,21 +10,21 @@ pub fn mistake_at(line: Int, message: Str) -> Mistake {
 pub type Name = Text where not it.is_empty(), "can't be blank"
 
 // Returns each row below the header, with its line number. Columns are found by their names, and
-// any others are ignored.
-pub fn rows_of<T: csv.Csv + Owned>(text: Str) -> List<(Int, T)> fails Mistake {
+// any others are ignored. Only those that are `optional` may be missing.
+pub fn rows_of<T: csv.Csv + Owned>(text: Str, optional: [Str] = []) -> List<(Int, T)>
+    fails Mistake {
   var rows = List<(Int, T)>()
   {
     var reader = csv.named_reader(text, ',')
     reader.rename_columns(name => name.trim())
     for column in csv.column_names<T>() {
-      if not reader.names.has(column) {
+      if not reader.names.has(column) and not optional.has(column) {
         fail Mistake { message: "there's no column named {column}" }
       }
     }
 
-    while reader.next() {
-      rows.push((reader.line, reader.decode<T>(csv.RecordOptions { trim_cells: true })))
-    }
+    options = csv.RecordOptions { allow_missing: optional, trim_cells: true }
+    while reader.next() { rows.push((reader.line, reader.decode<T>(options))) }
   } catch e {
     fail match e {
       Mistake(mistake) => mistake
