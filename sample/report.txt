@@ -61,4 +61,4 @@ Verdicts compared:
   unreadable      0       1       0
 
 Loads that hid a warm spell behind a good average: 1
-  S-102: the mean was 2.7 C, but probe 2 was warm for 4h45m and reached 22.0 C
+  S-102 (REJECT): the mean was 2.7 C, but probe 2 was warm for 4h45m and reached 22.0 C, which cost 29h13m extra

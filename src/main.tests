@@ -58,7 +58,7 @@ test "the report ends with the loads that hid a warm spell" with scenarios {
   with_loads(["spell", "cold"], () => {
     expect_lines(run_command(arguments), 1, [
       "Loads that hid a warm spell behind a good average: 1",
-      "  L-spell: the mean was 4.0 C, but probe 1 was warm for 0h30m and reached 20.0 C",
+      "  L-spell (REJECT): the mean was 4.0 C, but probe 1 was warm for 0h30m and reached 20.0 C, which cost 3h36m extra",
     ])
   })
 }

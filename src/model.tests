@@ -4,7 +4,7 @@
 pub data Point { tenths: Int, rate: Int }
 
 // The table's points are coldest first.
-pub data Rules { points: List<Point>, allowed_gap: Int, allowed_loss: Int }
+pub data Rules { points: List<Point>, allowed_gap: Int, allowed_loss: Int, threshold: Int }
 
 // These are the limits of the berries in fixtures.tests.
 const range_high = 40
@@ -118,4 +118,21 @@ pub fn Rules.verdict_of(self, probes: [List<Sample>], totals: [Totals]) -> Str {
   if all_samples.any(sample => @is_past_table(sample.tenths)) { return "review" }
 
   "pass"
+}
+
+// The number of the probe that the list names, if the mean accepted the load.
+pub fn Rules.hiding_probe(self, totals: [Totals]) -> Int? {
+  var named: Int? = none, most_extra = -1
+  for index, probe in totals {
+    extra = probe.spells.sum(spell => spell.extra)
+    qualifies = (probe.warm > 0 and extra >= @threshold)
+      or (probe.lost > @allowed_loss and not (probe.lost - extra > @allowed_loss))
+      or probe.spells.any(spell => @is_past_table(spell.warmest))
+    if qualifies and extra > most_extra {
+      named = index + 1
+      most_extra = extra
+    }
+  }
+
+  named
 }

@@ -1,13 +1,17 @@
 // Compares the two verdicts across all the loads, and lists the warm spells that the mean hid.
 import printf
 import unicode
+import ./aging { Life }
 import ./manifest { Load }
 import ./verdict { Outcome, Verdict }
-import ./wording { duration }
+import ./warmth { extra_of }
+import ./wording { duration, extra_text }
 
 type OldVerdict = accept | reject | unreadable
 
-pub type Summary { counts: Map<(OldVerdict, Verdict), Int>, hidden_spells: List<Text> }
+data HiddenSpell { extra: Life, line: Text }
+
+pub type Summary { counts: Map<(OldVerdict, Verdict), Int>, hidden_spells: List<HiddenSpell> }
 
 pub fn Summary.new() -> Summary { Summary { counts: Map(), hidden_spells: [] } }
 
@@ -15,7 +19,7 @@ pub fn Summary.add(edit self, load: Load, outcome: Outcome) {
   claim @all_passed() == ((old self).all_passed() and outcome.verdict() == :pass)
 
   @counts.increment((old_verdict(outcome), outcome.verdict()))
-  if hidden_spell(load, outcome) is some(line) { @hidden_spells.push(line) }
+  if hidden_spell(load, outcome) is some(hidden) { @hidden_spells.push(hidden) }
 }
 
 pub fn Summary.all_passed(self) -> Bool { @counts.all((verdicts, _) => verdicts.1 == :pass) }
@@ -25,7 +29,9 @@ pub fn Summary.text(self) -> Text {
   for line in @comparison().lines() { text.add("  {line}\n") }
 
   text.add("\nLoads that hid a warm spell behind a good average: {@hidden_spells.size}\n")
-  for line in @hidden_spells { text.add("  {line}\n") }
+
+  // The sort is stable, so loads that tie stay in the order that they were listed in.
+  for hidden in @hidden_spells.sorted_by(each => -each.extra) { text.add("  {hidden.line}\n") }
   text
 }
 
@@ -48,13 +54,18 @@ fn old_verdict(outcome: Outcome) -> OldVerdict {
   }
 }
 
-fn hidden_spell(load: Load, outcome: Outcome) -> Text? {
+fn hidden_spell(load: Load, outcome: Outcome) -> HiddenSpell? {
   :assessed(assessment) = outcome else return none
   probe = try assessment.hidden_warm_spell(load.product)
   mean = assessment.mean_verdict.mean else panic("an accepted load has a mean")
   warmest = probe.exposure.warmest else panic("a probe that was warm has a reading")
 
+  name = "{printf.replace_control_chars(load.name)} ({assessment.verdict.name.upper_ascii()})"
   spell =
     "probe {probe.number} was warm for {duration(probe.exposure.warm)} and reached {warmest} C"
-  "{printf.replace_control_chars(load.name)}: the mean was {mean} C, but {spell}"
+  cost = extra_text(probe.exposure.spells)
+  HiddenSpell {
+    extra: extra_of(probe.exposure.spells),
+    line: "{name}: the mean was {mean} C, but {spell}, which cost {cost}",
+  }
 }

@@ -5,7 +5,7 @@ import ./minutes { has_unknown_minute, is_true_stretch, is_unbeaten, is_warm, tr
 import ./product { Product }
 import ./timeline { Trip, is_always_heard, is_heard_after }
 import ./units { Readings }
-import ./warmth { extra_of }
+import ./warmth { extra_of, total_extra }
 
 pub type Verdict = pass | review | reject
 
@@ -162,28 +162,14 @@ fn verdict_on(probes: [Probe]) -> Verdict {
 
 // It lost more than is allowed, and wouldn't have but for its warm spells.
 pub fn Probe.was_tipped_over(self, product: Product) -> Bool {
-  @findings.lost_too_much and @exposure.lost - extra_of(@exposure.spells) <= product.allowed_loss
+  @exposure.lost - extra_of(@exposure.spells) <= product.allowed_loss < @exposure.lost
 }
 
 // The probe that speaks for the load.
 pub fn Assessment.most_aged(self) -> Probe {
   claim @probes.has(result) and every other in @probes { result.outranks(other) }
 
-  most_aged_of(@probes) else panic("a logger has a probe")
-}
-
-// If a good average hid a warm spell that mattered, this is the probe where it did the most harm.
-pub fn Assessment.hidden_warm_spell(self, product: Product) -> Probe? {
-  claim (result is not none)
-    == (@mean_verdict.is_accepted and any probe in @probes { is_hurt_by_warmth(probe, product) })
-  claim if result is some(worst) {
-    @probes.has(worst) and is_hurt_by_warmth(worst, product) and every other in @probes {
-      not is_hurt_by_warmth(other, product) or worst.outranks(other)
-    }
-  }
-
-  if not @mean_verdict.is_accepted { return none }
-  most_aged_of(@probes.filter(probe => probe.suffered_from_warmth(product)))
+  @probes.min_by(probe => (-probe.exposure.lost, probe.number)) else panic("a logger has a probe")
 }
 
 // It lost more than the other, or lost as much and doesn't come after it.
@@ -192,17 +178,45 @@ spec fn Probe.outranks(self, other: Probe) -> Bool {
     or (@exposure.lost == other.exposure.lost and @number <= other.number)
 }
 
-spec fn is_hurt_by_warmth(probe: Probe, product: Product) -> Bool {
-  is_warm(probe.exposure.warmest, product)
-    and (probe.findings.lost_too_much or probe.findings.was_off_table)
+// If a good average hid warm spells that mattered, this is the probe where they cost the most.
+pub fn Assessment.hidden_warm_spell(self, product: Product) -> Probe? {
+  claim (result is not none)
+    == (@mean_verdict.is_accepted and any probe in @probes { is_hurt_by_warmth(probe, product) })
+  claim if result is some(worst) {
+    @probes.has(worst) and is_hurt_by_warmth(worst, product) and every other in @probes {
+      not is_hurt_by_warmth(other, product) or worst.outranks_in_extra(other)
+    }
+  }
+
+  if not @mean_verdict.is_accepted { return none }
+  @probes
+    .filter(probe => probe.suffered_from_warmth(product))
+    .min_by(probe => (-extra_of(probe.exposure.spells), probe.number))
 }
 
-// Of probes that tie, this is the first.
-fn most_aged_of(probes: [Probe]) -> Probe? {
-  probes.min_by(probe => (-probe.exposure.lost, probe.number))
+spec fn Probe.outranks_in_extra(self, other: Probe) -> Bool {
+  lead = total_extra(@exposure.spells) - total_extra(other.exposure.spells)
+  lead > 0 or (lead == 0 and @number <= other.number)
+}
+
+spec fn is_hurt_by_warmth(probe: Probe, product: Product) -> Bool {
+  (lost, allowed) = (probe.exposure.lost.units, product.allowed_loss.units)
+  extra = total_extra(probe.exposure.spells)
+  is_past_table = any spell in probe.exposure.spells {
+    every row in product.aging.rows { spell.warmest > row.celsius }
+  }
+
+  probe.exposure.spells.size > 0
+    and (extra >= product.hidden_spell_threshold.units
+      or (lost > allowed and lost - extra <= allowed)
+      or is_past_table)
 }
 
 fn Probe.suffered_from_warmth(self, product: Product) -> Bool {
-  was_warm = @exposure.warmest is some(warmest) and product.is_warm(warmest)
-  was_warm and (@findings.lost_too_much or @findings.was_off_table)
+  spells = @exposure.spells
+  if spells.is_empty() { return false }  // Even a threshold of 0 takes a spell.
+
+  extra_of(spells) >= product.hidden_spell_threshold
+    or @was_tipped_over(product)
+    or spells.any(spell => spell.warmest > product.aging.warmest())
 }

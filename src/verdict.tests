@@ -54,10 +54,11 @@ test "a warm spell is hidden if the mean accepted it and it did harm" {
   worse = every_half_hour([0, 20, 20, 0, 0])
   expect assessed([cold(), spoiled, worse, worse]).hidden_warm_spell(berries())?.number == 3
   expect assessed([cold(), spoiled, worse, worse]).most_aged().number == 3
-  expect assessed([every_half_hour([0, 0, 0, 0, 25])]).hidden_warm_spell(berries())?.number == 1
+  expect assessed([every_half_hour([0, 0, 10, 0, 0])]).hidden_warm_spell(berries())?.number == 1
 
   expect assessed([spoiled], is_accepted: false).hidden_warm_spell(berries()) is none
-  expect assessed([every_half_hour([0, 0, 10, 0, 0])]).hidden_warm_spell(berries()) is none
+  expect assessed([every_half_hour([0, 0, 0, 0, 25])]).hidden_warm_spell(berries()) is none
+  expect assessed([every_half_hour([0, 0, 6.4, 0, 0])]).hidden_warm_spell(berries()) is none
   expect assessed([every_half_hour([0, 0, -5, 0, 0])]).hidden_warm_spell(berries()) is none
 }
 
@@ -66,6 +67,14 @@ test "a trip that was only too long hid no warm spell" {
   dump = Dump { probes: [cold()], mean_verdict: MeanVerdict { mean: 0, is_accepted: true } }
   assessment = assess(dump, two_hours, product)
   expect assessment.verdict == :reject and assessment.hidden_warm_spell(product) is none
+}
+
+test "spells are hidden from just the threshold up, and even one of 0 takes a spell" {
+  spell = assessed([every_half_hour([0, 0, 6.5, 0, 0])])
+  expect spell.hidden_warm_spell(Product { ..berries(), hidden_spell_threshold: 15 }) is not none
+  expect spell.hidden_warm_spell(Product { ..berries(), hidden_spell_threshold: 15.001 }) is none
+  expect assessed([cold()]).hidden_warm_spell(Product { ..berries(), hidden_spell_threshold: 0 })
+    is none
 }
 
 // These sit on each limit and just past it. Most are harmless, so that some loads pass.
@@ -112,6 +121,10 @@ fn expect_as_modeled(journey: Journey, rules: Rules) -> List<model.Totals> {
   expect assessment.verdict.name == rules.verdict_of(probes, totals)
   expect assessment.probes.map(probe => totals_of(probe.exposure)) == totals
   expect assessment.most_aged().number == if totals[1].lost > totals[0].lost { 2 } else { 1 }
+
+  // Few of these journeys have a good mean, so each is given one.
+  accepted = Assessment { ..assessment, mean_verdict: MeanVerdict { mean: 2, is_accepted: true } }
+  expect accepted.hidden_warm_spell(product_of(rules))?.number == rules.hiding_probe(totals)
   totals
 }
 
@@ -122,7 +135,12 @@ test "a decoded dump is assessed as the plain model says" (journey: Journey) {
     Point { tenths: 200, rate: 9_000 },
   ]
 
-  _ = expect_as_modeled(journey, Rules { points, allowed_gap: 6, allowed_loss: 60_000 })
+  _ = expect_as_modeled(journey, Rules {
+    points,
+    allowed_gap: 6,
+    allowed_loss: 60_000,
+    threshold: 3_000,
+  })
 }
 
 // Small rises make flat tables and ties, and nearly all of them leave a rate to be rounded.
@@ -136,6 +154,7 @@ test "the model agrees for any table and gap, with the limit on either side of t
   slopes: Slopes,
   lowest_rate: Rise,
   allowed_gap: Gap,
+  threshold: u16,
 ) {
   // The table ends at the level that's named for that.
   var tenths = Level.end_of_table.tenths - slopes.sum(slope => Int(slope.0))
@@ -147,7 +166,7 @@ test "the model agrees for any table and gap, with the limit on either side of t
     points.push(Point { tenths, rate })
   }
 
-  rules = Rules { points, allowed_gap, allowed_loss: 0 }
+  rules = Rules { points, allowed_gap, allowed_loss: 0, threshold }
   totals = expect_as_modeled(journey, rules)
   most_lost = max(totals[0].lost, totals[1].lost)
   _ = expect_as_modeled(journey, Rules { ..rules, allowed_loss: most_lost })
@@ -166,6 +185,7 @@ fn product_of(rules: Rules) -> Product {
     ..berries(),
     allowed_gap: rules.allowed_gap,
     allowed_loss: Life.units(rules.allowed_loss),
+    hidden_spell_threshold: Life.units(rules.threshold),
     aging: aging.Table(rows),
   }
 }

@@ -54,6 +54,9 @@ fn spell_over(spans: [Span], start: Size, end: Size, product: Product) -> Spell 
   }
 }
 
+// In thousandths of a minute.
+pub spec fn total_extra(spells: [Spell]) -> Int { spells.sum(spell => spell.extra.units) }
+
 pub fn extra_of(spells: [Spell]) -> Life { spells.sum(spell => spell.extra) }
 
 pub data Selection { shown: List<Spell>, others: List<Spell> }
