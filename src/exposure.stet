@@ -25,8 +25,8 @@ pub data Exposure {
   longest_silence: Minutes,
   coldest: Celsius?,
   warmest: Celsius?,
-  costliest: Stretch?,  // There's none if nothing was measured.
-  spells: List<Spell>,
+  costliest: Stretch?,          // There's none if nothing was measured.
+  spells: Frozen<List<Spell>>,  // There may be very many, so copies of a probe share them.
 }
 
 // Each total is what the readings give, taken one minute at a time.
@@ -113,7 +113,7 @@ pub fn exposure_of(readings: Readings, trip: Trip, product: Product) -> Exposure
     coldest: temperatures.min(),
     warmest: temperatures.max(),
     costliest,
-    spells: spells_of(spans, product),
+    spells: Frozen.of(spells_of(spans, product)),
   }
 }
 

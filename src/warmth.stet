@@ -18,38 +18,45 @@ pub data Spell {
 pub fn spells_of(spans: [Span], product: Product) -> List<Spell> {
   proved require are_consecutive(spans)
 
-  var spells = List<Spell>(), start = 0
+  warm_runs(spans, product).map(run => spell_over(spans, run, product))
+}
+
+// The spans at `start..end`.
+data Run { start: Size, end: Size }
+
+fn warm_runs(spans: [Span], product: Product) -> List<Run> {
+  var runs = List<Run>(), start = 0
   for index, span in spans {
     end = index + 1
     if not is_warm_span(span, product) {
       start = end
     } else if end == spans.size or not is_warm_span(spans[end], product) {
-      spells.push(spell_over(spans, start, end, product))
+      runs.push(Run { start, end })
       start = end
     }
   }
 
-  spells
+  runs
 }
 
 fn is_warm_span(span: Span, product: Product) -> Bool {
   span.celsius is some(celsius) and product.is_warm(celsius)
 }
 
-fn spell_over(spans: [Span], start: Size, end: Size, product: Product) -> Spell {
-  proved require are_consecutive(spans) and start < end <= spans.size
+fn spell_over(spans: [Span], run: Run, product: Product) -> Spell {
+  proved require are_consecutive(spans) and run.start < run.end <= spans.size
 
-  run = spans[start..end]
-  (from, to) = (spans[start].from, spans[end - 1].to)
-  warmest = run.filter_map(span => span.celsius).max() else panic("a spell is measured")
-  borders_silence = (start > 0 and spans[start - 1].celsius is none)
-    or (end < spans.size and spans[end].celsius is none)
+  own = spans[run.start..run.end]
+  (from, to) = (spans[run.start].from, spans[run.end - 1].to)
+  warmest = own.filter_map(span => span.celsius).max() else panic("a spell is measured")
+  borders_silence = (run.start > 0 and spans[run.start - 1].celsius is none)
+    or (run.end < spans.size and spans[run.end].celsius is none)
 
   Spell {
     from,
     to,
     warmest,
-    extra: loss_over(run, product.aging) - product.aging.rate_at(product.range_high) * (to - from),
+    extra: loss_over(own, product.aging) - product.aging.rate_at(product.range_high) * (to - from),
     is_partial: borders_silence or warmest > product.aging.warmest(),
   }
 }

@@ -1,6 +1,6 @@
 #!/usr/bin/env python3
 """Runs the built program, $PROGRAM, on a long trip, a wide logger, a large fleet, dumps on both
-sides of the limit on their size, and one that doesn't fit in memory."""
+sides of the limit on their size, the most warm spells, and a dump that doesn't fit in memory."""
 import os
 import re
 import struct
@@ -17,10 +17,10 @@ LONG_TASK_ADVICE = re.compile(
 )
 
 
-def write_dump(name, probe_count, minutes, warm_minutes):
-    """Every probe reads 0 degrees once a minute, but the last reads 20 in the warm minutes."""
+def write_dump(name, probe_count, minutes, warm_minutes, warm_probes=1):
+    """Every probe reads 0 degrees once a minute, but the last ones read 20 in the warm minutes."""
     cold = struct.pack(f"<{probe_count}h", *[0] * probe_count)
-    warm = cold[:-2] + struct.pack("<h", 200)
+    warm = cold[: -2 * warm_probes] + struct.pack("<h", 200) * warm_probes
     contents = b"TLOG" + struct.pack("<BBI", 1, probe_count, minutes) + b"".join(
         struct.pack("<I", minute) + (warm if minute in warm_minutes else cold)
         for minute in range(minutes)
@@ -28,14 +28,14 @@ def write_dump(name, probe_count, minutes, warm_minutes):
     Path("dumps", name).write_bytes(contents + struct.pack("<I", zlib.crc32(contents)))
 
 
-def check(loads, expected_lines, expected_error="", **settings):
+def check(loads, expected_lines, expected_error="", options=(), **settings):
     rows = "".join(
         f"L{number},berries,1970-01-01T00:00:00Z,{arrived}T00:00:00Z,{logger}\n"
         for number, (arrived, logger) in enumerate(loads)
     )
     Path("loads.csv").write_text("load,product,departed,arrived,logger\n" + rows)
     arguments = "loads.csv --products products.csv --aging aging.csv --loggers dumps".split()
-    command = [os.environ["PROGRAM"], *arguments]
+    command = [os.environ["PROGRAM"], *arguments, *options]
     run = subprocess.run(command, capture_output=True, text=True, env=os.environ | settings)
     assert run.returncode == 1, (run.returncode, run.stderr)
     errors = LONG_TASK_ADVICE.sub("", run.stderr)
@@ -89,6 +89,29 @@ write_dump("big.tlog", 21, 217_392, SPELL)
 check(
     [("1970-05-31", "big.tlog"), ("1970-01-02", "day")],
     [f"{UNREADABLE}: big.tlog: {TOO_LARGE}", *ONLY_THE_FIRST_IS_HELD],
+)
+
+# Every other minute is a spell of its own, with 6.4 minutes of extra. These dumps have the most
+# spells that fit at one probe, and at all of them, which also makes the longest report.
+write_dump("choppy", 1, 1_666_664, range(0, 1_666_664, 2))
+check(
+    [("1973-03-03", "choppy")],
+    [
+        "Warm spells at probe 1: 833040, cost 88857h36m extra in 13884h00m",
+        "1970-01-01 00:04 to 1970-01-01 00:05 UTC, up to 20.0 C, cost 0h07m extra in 0h01m",
+        "Others: 833037, cost 88857h17m extra in 13883h57m",
+    ],
+)
+
+write_dump("choppy", 255, 19_455, range(0, 19_455, 2), warm_probes=255)
+check(
+    [("1970-01-14", "choppy")],
+    [
+        "Warm spells at probe 255: 9360, cost 998h24m extra in 156h00m",
+        "1970-01-02 09:18 to 1970-01-02 09:19 UTC, up to 20.0 C, cost 0h07m extra in 0h01m",
+        "Others: 8360, cost 891h44m extra in 139h20m",
+    ],
+    options=["--spells", "1000"],
 )
 
 # These files are all one hole, so they take no room on the disk. Refusing a larger one, whatever it
