@@ -1,5 +1,5 @@
 // Adds up what the produce around one probe went through.
-part proofs/exposure, proofs/stretch
+part proofs/exposure, proofs/spells, proofs/stretch
 
 import ./aging { Life, Rate }
 import ./loss {
@@ -7,14 +7,17 @@ import ./loss {
   is_run, loss_over, no_run_exceeds, total_loss,
 }
 import ./minutes {
-  cost_of, count_minutes, excess_between, has_unknown_minute, is_frozen, is_inside_silence,
-  is_measured_between, is_true_stretch, is_unbeaten, is_warm, loss_between, reading_after,
-  reading_before, temperature_at, trip_loss, usual_rate,
+  are_true_spells, cost_in_range, is_true_spell, is_warm_at, loss_in_range, cost_of, count_minutes,
+  excess_between, has_unknown_minute, is_frozen, is_inside_silence, is_measured_between,
+  is_true_stretch, is_unbeaten, is_warm, loss_between, reading_after, reading_before,
+  temperature_at, trip_loss, usual_rate,
 }
 import ./product { Product }
-import ./timeline { Span, Trip, are_consecutive, cover, follow_readings, is_heard_after, spans_of }
+import ./timeline {
+  Span, Trip, are_consecutive, cover, follow_readings, is_heard_after, spans_are_in_order, spans_of,
+}
 import ./units { Celsius, Minutes, Reading, Readings }
-import ./warmth { Spell, spells_of }
+import ./warmth { Spell, are_apart, are_spells_over, is_spell_over, spells_of, total_extra }
 
 pub data Exposure {
   lost: Life,  // Unknown minutes add nothing, so with any of those, the true loss is higher.
@@ -37,6 +40,17 @@ pub spec fn Exposure.adds_up(self, readings: Readings, trip: Trip, product: Prod
     and @unknown == count_minutes(readings, trip, gap, read => read is none)
     and @warm == count_minutes(readings, trip, gap, read => is_warm(read, product))
     and @frozen == count_minutes(readings, trip, gap, read => is_frozen(read, product))
+}
+
+pub spec fn Exposure.has_its_spells(
+  self,
+  readings: Readings,
+  trip: Trip,
+  product: Product,
+) -> Bool {
+  are_true_spells(@spells, readings, trip, product)
+    and @spells.sum(spell => spell.to - spell.from) == @warm
+    and total_extra(@spells) == @lost.units - loss_in_range(readings, trip, product)
 }
 
 pub fn exposure_of(readings: Readings, trip: Trip, product: Product) -> Exposure {
@@ -87,6 +101,10 @@ pub fn exposure_of(readings: Readings, trip: Trip, product: Product) -> Exposure
       and is_unbeaten(stretch, readings, trip, product)
   }
 
+  // Every warm minute is in exactly one spell, so the spells add up to the warm time. Their extra
+  // is what the probe would have saved had each warm minute been at `range_high`.
+  claim result.has_its_spells(readings, trip, product)
+
   spans = spans_of(readings, trip, product.allowed_gap)
   proof totals_by_minute(spans, readings, trip, product)
   temperatures = readings.filter(reading => trip.includes(reading)).map(reading => reading.celsius)
@@ -103,6 +121,11 @@ pub fn exposure_of(readings: Readings, trip: Trip, product: Product) -> Exposure
     best_run_is_costliest(stretch, spans, average_rate(lost, measured), readings, trip, product)
   }
 
+  spells = spells_of(spans, product)
+  proof spells_by_minute(spells, spans, readings, trip, product)
+  proof spells_fill_warm_time(spells, readings, trip, product)
+  proof extra_is_the_saving(spells, readings, trip, product)
+
   Exposure {
     lost,
     measured,
@@ -113,7 +136,7 @@ pub fn exposure_of(readings: Readings, trip: Trip, product: Product) -> Exposure
     coldest: temperatures.min(),
     warmest: temperatures.max(),
     costliest,
-    spells: Frozen.of(spells_of(spans, product)),
+    spells: Frozen.of(spells),
   }
 }
 

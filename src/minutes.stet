@@ -5,6 +5,7 @@ import ./loss { Stretch }
 import ./product { Product }
 import ./timeline { Trip }
 import ./units { Celsius, Reading, Readings }
+import ./warmth { Spell, are_apart }
 
 pub spec fn reading_before(readings: [Reading], trip: Trip, minute: Int) -> Reading? {
   readings.last_where(reading => trip.departed <= reading.at <= minute)
@@ -148,4 +149,73 @@ pub spec fn is_unbeaten(
       }
     }
   }
+}
+
+pub spec fn is_warm_at(readings: [Reading], trip: Trip, product: Product, minute: Int) -> Bool {
+  trip.departed <= minute < trip.arrived
+    and is_warm(temperature_at(readings, trip, product.allowed_gap, minute), product)
+}
+
+spec fn is_unknown_at(readings: [Reading], trip: Trip, product: Product, minute: Int) -> Bool {
+  trip.departed <= minute < trip.arrived
+    and temperature_at(readings, trip, product.allowed_gap, minute) is none
+}
+
+// The spell is a whole run of warm minutes, and has the figures of those minutes.
+pub spec fn is_true_spell(spell: Spell, readings: [Reading], trip: Trip, product: Product) -> Bool {
+  is_whole_run = trip.departed <= spell.from < spell.to <= trip.arrived
+    and (every minute in spell.from..spell.to { is_warm_at(readings, trip, product, minute) })
+    and not is_warm_at(readings, trip, product, spell.from - 1)
+    and not is_warm_at(readings, trip, product, spell.to)
+
+  has_its_warmest = (every minute in spell.from..spell.to {
+    temperature_at(readings, trip, product.allowed_gap, minute) is some(celsius)
+      and celsius <= spell.warmest
+  })
+    and any minute in spell.from..spell.to {
+      temperature_at(readings, trip, product.allowed_gap, minute) == spell.warmest
+    }
+
+  extra = loss_between(readings, trip, product, spell.from, spell.to)
+    - cost_of(product.range_high, product.aging) * (spell.to - spell.from)
+
+  may_cost_more = is_unknown_at(readings, trip, product, spell.from - 1)
+    or is_unknown_at(readings, trip, product, spell.to)
+    or every row in product.aging.rows { spell.warmest > row.celsius }
+
+  is_whole_run
+    and has_its_warmest
+    and spell.extra.units == extra
+    and spell.is_partial == may_cost_more
+}
+
+// Every warm minute is in one of the spells, and since they're apart, in no other.
+pub spec fn are_true_spells(
+  spells: [Spell],
+  readings: [Reading],
+  trip: Trip,
+  product: Product,
+) -> Bool {
+  (every spell in spells { is_true_spell(spell, readings, trip, product) })
+    and are_apart(spells)
+    and every minute in trip.departed..trip.arrived {
+      if is_warm_at(readings, trip, product, minute) {
+        any spell in spells { spell.from <= minute < spell.to }
+      }
+    }
+}
+
+pub spec fn cost_in_range(temperature: Celsius?, product: Product) -> Int {
+  if is_warm(temperature, product) {
+    cost_of(product.range_high, product.aging)
+  } else {
+    cost_of(temperature, product.aging)
+  }
+}
+
+// What the trip would have lost had each warm minute been at `range_high`.
+pub spec fn loss_in_range(readings: [Reading], trip: Trip, product: Product) -> Int {
+  range_list(trip.departed, trip.arrived).sum(
+    minute => cost_in_range(temperature_at(readings, trip, product.allowed_gap, minute), product)
+  )
 }

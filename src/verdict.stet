@@ -122,6 +122,7 @@ spec fn Probe.describes(self, readings: Readings, trip: Trip, product: Product) 
     reading => trip.departed <= reading.at <= trip.arrived and reading.celsius > product.range_high
   )
   @exposure.adds_up(readings, trip, product)
+    and @exposure.has_its_spells(readings, trip, product)
     and @exposure.measured + @exposure.unknown == trip.arrived - trip.departed
     and is_warm(@exposure.warmest, product) == has_warm_reading
     and @findings.lost_too_much == (trip_loss(readings, trip, product) > product.allowed_loss.units)

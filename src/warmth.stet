@@ -1,8 +1,9 @@
 // A probe's warm spells, and what they cost beyond the top of the product's range.
 import ./aging { Life }
-import ./loss { loss_over }
+import ./loss { loss_over, total_loss }
+import ./minutes { is_warm }
 import ./product { Product }
-import ./timeline { Span, are_consecutive }
+import ./timeline { Span, are_consecutive, spans_are_in_order }
 import ./units { Celsius, Minute }
 
 // A whole, unbroken run of warm minutes.
@@ -14,19 +15,116 @@ pub data Spell {
   is_partial: Bool,  // It may have cost more than that.
 }
 
-// They're in time order.
+// They're in time order, with at least a minute between them.
+pub spec fn are_apart(spells: [Spell]) -> Bool {
+  every later in 0..spells.size {
+    every earlier in 0..later { spells[earlier].to < spells[later].from }
+  }
+}
+
+// The spans at `start..end` are warm, and those on either side of them aren't.
+spec fn is_warm_run(spans: [Span], product: Product, start: Int, end: Int) -> Bool {
+  0 <= start < end <= spans.size
+    and (every index in start..end { is_warm(spans[index].celsius, product) })
+    and (start == 0 or not is_warm(spans[start - 1].celsius, product))
+    and (end == spans.size or not is_warm(spans[end].celsius, product))
+}
+
+pub spec fn is_spell_over(
+  spell: Spell,
+  spans: [Span],
+  product: Product,
+  start: Int,
+  end: Int,
+) -> Bool {
+  is_warm_run(spans, product, start, end)
+    and spell.from == spans[start].from
+    and spell.to == spans[end - 1].to
+    and (every index in start..end {
+      spans[index].celsius is some(celsius) and celsius <= spell.warmest
+    })
+    and (any index in start..end { spans[index].celsius == spell.warmest })
+    and spell.extra.units
+      == total_loss(spans[start..end], product.aging)
+        - product.aging.rate_at(product.range_high).units * (spell.to - spell.from)
+    and spell.is_partial
+      == ((start > 0 and spans[start - 1].celsius is none)
+        or (end < spans.size and spans[end].celsius is none)
+        or spell.warmest > product.aging.warmest())
+}
+
+pub spec fn are_spells_over(spells: [Spell], spans: [Span], product: Product) -> Bool {
+  are_apart(spells)
+    and (every spell in spells {
+      any start in 0..spans.size {
+        any end in start + 1..=spans.size { is_spell_over(spell, spans, product, start, end) }
+      }
+    })
+    and every span in spans {
+      if is_warm(span.celsius, product) {
+        any spell in spells { spell.from <= span.from and span.to <= spell.to }
+      }
+    }
+}
+
 pub fn spells_of(spans: [Span], product: Product) -> List<Spell> {
   proved require are_consecutive(spans)
 
-  warm_runs(spans, product).map(run => spell_over(spans, run, product))
+  claim never panics
+  claim are_spells_over(result, spans, product)
+
+  runs = warm_runs(spans, product)
+  spells = runs.map(run => spell_over(spans, run, product))
+  proof spans_are_in_order(spans, spans[0].from, spans[spans.size - 1].to)
+  prove every index, run in runs {
+    is_spell_over(spells[index], spans, product, run.start, run.end)
+  }
+
+  spells
 }
 
 // The spans at `start..end`.
 data Run { start: Size, end: Size }
 
 fn warm_runs(spans: [Span], product: Product) -> List<Run> {
+  claim every run in result { is_warm_run(spans, product, run.start, run.end) }
+  claim every later in 0..result.size {
+    every earlier in 0..later { result[earlier].end < result[later].start }
+  }
+
+  claim every index, span in spans {
+    if is_warm(span.celsius, product) {
+      any run in result { run.start <= index < run.end }
+    }
+  }
+
   var runs = List<Run>(), start = 0
   for index, span in spans {
+    // The spans from `start` on begin a run that hasn't ended yet.
+    invariant 0 <= start <= index
+      and every at in start..index { is_warm(spans[at].celsius, product) }
+    invariant if start < index {
+      index < spans.size and is_warm(spans[index].celsius, product)
+    }
+
+    invariant if 0 < start < spans.size and is_warm(spans[start].celsius, product) {
+      not is_warm(spans[start - 1].celsius, product)
+    }
+
+    invariant every run in runs {
+      run.end <= start and is_warm_run(spans, product, run.start, run.end)
+    }
+
+    invariant every later in 0..runs.size {
+      every earlier in 0..later { runs[earlier].end < runs[later].start }
+    }
+
+    invariant every at in 0..start {
+      if is_warm(spans[at].celsius, product) {
+        any run in runs { run.start <= at < run.end }
+      }
+    }
+
     end = index + 1
     if not is_warm_span(span, product) {
       start = end
@@ -44,7 +142,10 @@ fn is_warm_span(span: Span, product: Product) -> Bool {
 }
 
 fn spell_over(spans: [Span], run: Run, product: Product) -> Spell {
-  proved require are_consecutive(spans) and run.start < run.end <= spans.size
+  proved require are_consecutive(spans) and is_warm_run(spans, product, run.start, run.end)
+
+  claim never panics
+  claim is_spell_over(result, spans, product, run.start, run.end)
 
   own = spans[run.start..run.end]
   (from, to) = (spans[run.start].from, spans[run.end - 1].to)
@@ -64,7 +165,11 @@ fn spell_over(spans: [Span], run: Run, product: Product) -> Spell {
 // In thousandths of a minute.
 pub spec fn total_extra(spells: [Spell]) -> Int { spells.sum(spell => spell.extra.units) }
 
-pub fn extra_of(spells: [Spell]) -> Life { spells.sum(spell => spell.extra) }
+pub fn extra_of(spells: [Spell]) -> Life {
+  claim result.units == total_extra(spells)
+
+  spells.sum(spell => spell.extra)
+}
 
 pub data Selection { shown: List<Spell>, others: List<Spell> }
 

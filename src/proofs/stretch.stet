@@ -61,18 +61,6 @@ proof fn best_run_is_costliest(
   }
 }
 
-proof fn spans_are_in_order(spans: [Span], from: Int, to: Int) {
-  require cover(spans, from, to)
-
-  claim every later in 0..spans.size {
-    from <= spans[later].from
-      and spans[later].to <= to
-      and every earlier in 0..later { spans[earlier].to <= spans[later].from }
-  }
-
-  if spans.last() is some(last) { spans_are_in_order(spans[..spans.size - 1], from, last.from) }
-}
-
 // The position of the span that has the minute.
 spec fn span_at(spans: [Span], minute: Int) -> Int {
   if spans.size <= 1 or spans[spans.size - 1].from <= minute {

@@ -38,3 +38,15 @@ proof fn neighbors_decide(
     after?.celsius == second.celsius and (after?.at else trip.arrived) == second.at
   }
 }
+
+pub proof fn spans_are_in_order(spans: [Span], from: Int, to: Int) {
+  require cover(spans, from, to)
+
+  claim every later in 0..spans.size {
+    from <= spans[later].from
+      and spans[later].to <= to
+      and every earlier in 0..later { spans[earlier].to <= spans[later].from }
+  }
+
+  if spans.last() is some(last) { spans_are_in_order(spans[..spans.size - 1], from, last.from) }
+}
