@@ -105,6 +105,9 @@ pub fn exposure_of(readings: Readings, trip: Trip, product: Product) -> Exposure
   // is what the probe would have saved had each warm minute been at `range_high`.
   claim result.has_its_spells(readings, trip, product)
 
+  // No spell makes up for another.
+  claim every spell in result.spells { spell.extra >= 0 }
+
   spans = spans_of(readings, trip, product.allowed_gap)
   proof totals_by_minute(spans, readings, trip, product)
   temperatures = readings.filter(reading => trip.includes(reading)).map(reading => reading.celsius)

@@ -55,6 +55,13 @@ pub fn assess(dump: Dump, trip: Trip, product: Product) -> Assessment {
     result.verdict == :pass
   }
 
+  // Otherwise it's held for review exactly when there's doubt.
+  claim if result.verdict != :reject {
+    (result.verdict == :review) == any readings in dump.probes {
+      has_unknown_minute(readings, trip, product) or not is_within_table(readings, trip, product)
+    }
+  }
+
   // Each of the logger's probes is listed under its own number, with its own figures.
   claim result.probes.size == dump.probes.size and result.mean_verdict == dump.mean_verdict
   claim every index, probe in result.probes {
@@ -88,6 +95,29 @@ pub proof fn waiting_never_passes_a_rejected_load(
     }
   } by {
     trip_loss_grows(readings, sooner, later, product)
+  }
+}
+
+// The threshold only decides which loads are listed.
+pub proof fn threshold_changes_no_verdict(
+  dump: Dump,
+  trip: Trip,
+  product: Product,
+  other: Product,
+) {
+  require identical(other, Product {
+    ..product,
+    hidden_spell_threshold: other.hidden_spell_threshold,
+  })
+
+  claim if assess(dump, trip, product) returns first and assess(dump, trip, other) returns second {
+    first.verdict == second.verdict
+  }
+
+  prove every readings in dump.probes {
+    is_harmed(readings, trip, product) == is_harmed(readings, trip, other)
+      and has_unknown_minute(readings, trip, product) == has_unknown_minute(readings, trip, other)
+      and is_within_table(readings, trip, product) == is_within_table(readings, trip, other)
   }
 }
 
@@ -163,7 +193,14 @@ fn verdict_on(probes: [Probe]) -> Verdict {
 
 // It lost more than is allowed, and wouldn't have but for its warm spells.
 pub fn Probe.was_tipped_over(self, product: Product) -> Bool {
+  claim result == is_over_by_spells(self, product)
+
   @exposure.lost - extra_of(@exposure.spells) <= product.allowed_loss < @exposure.lost
+}
+
+spec fn is_over_by_spells(probe: Probe, product: Product) -> Bool {
+  (lost, allowed) = (probe.exposure.lost.units, product.allowed_loss.units)
+  lost > allowed and not (lost - total_extra(probe.exposure.spells) > allowed)
 }
 
 // The probe that speaks for the load.
@@ -201,16 +238,13 @@ spec fn Probe.outranks_in_extra(self, other: Probe) -> Bool {
 }
 
 spec fn is_hurt_by_warmth(probe: Probe, product: Product) -> Bool {
-  (lost, allowed) = (probe.exposure.lost.units, product.allowed_loss.units)
-  extra = total_extra(probe.exposure.spells)
-  is_past_table = any spell in probe.exposure.spells {
+  spells = probe.exposure.spells
+  is_costly = total_extra(spells) >= product.hidden_spell_threshold.units
+  is_past_table = any spell in spells {
     every row in product.aging.rows { spell.warmest > row.celsius }
   }
 
-  probe.exposure.spells.size > 0
-    and (extra >= product.hidden_spell_threshold.units
-      or (lost > allowed and lost - extra <= allowed)
-      or is_past_table)
+  spells.size > 0 and (is_costly or is_over_by_spells(probe, product) or is_past_table)
 }
 
 fn Probe.suffered_from_warmth(self, product: Product) -> Bool {

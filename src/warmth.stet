@@ -3,7 +3,7 @@ import ./aging { Life }
 import ./loss { loss_over, total_loss }
 import ./minutes { is_warm }
 import ./product { Product }
-import ./timeline { Span, are_consecutive, spans_are_in_order }
+import ./timeline { Span, are_consecutive, cover, spans_are_in_order }
 import ./units { Celsius, Minute }
 
 // A whole, unbroken run of warm minutes.
@@ -72,6 +72,7 @@ pub fn spells_of(spans: [Span], product: Product) -> List<Spell> {
 
   claim never panics
   claim are_spells_over(result, spans, product)
+  claim every spell in result { spell.extra >= 0 }
 
   runs = warm_runs(spans, product)
   spells = runs.map(run => spell_over(spans, run, product))
@@ -146,12 +147,14 @@ fn spell_over(spans: [Span], run: Run, product: Product) -> Spell {
 
   claim never panics
   claim is_spell_over(result, spans, product, run.start, run.end)
+  claim result.extra >= 0
 
   own = spans[run.start..run.end]
   (from, to) = (spans[run.start].from, spans[run.end - 1].to)
   warmest = own.filter_map(span => span.celsius).max() else panic("a spell is measured")
   borders_silence = (run.start > 0 and spans[run.start - 1].celsius is none)
     or (run.end < spans.size and spans[run.end].celsius is none)
+  proof warmth_costs_no_less(own, product, from, to)
 
   Spell {
     from,
@@ -159,6 +162,18 @@ fn spell_over(spans: [Span], run: Run, product: Product) -> Spell {
     warmest,
     extra: loss_over(own, product.aging) - product.aging.rate_at(product.range_high) * (to - from),
     is_partial: borders_silence or warmest > product.aging.warmest(),
+  }
+}
+
+proof fn warmth_costs_no_less(spans: [Span], product: Product, from: Int, to: Int) {
+  require cover(spans, from, to), every span in spans { is_warm(span.celsius, product) }
+
+  claim total_loss(spans, product.aging)
+    >= product.aging.rate_at(product.range_high).units * (to - from)
+
+  if spans.last() is some(last) and last.celsius is some(celsius) {
+    aging.warmer_is_never_slower(product.aging, product.range_high, celsius)
+    warmth_costs_no_less(spans[..spans.size - 1], product, from, last.from)
   }
 }
 
@@ -175,6 +190,20 @@ pub data Selection { shown: List<Spell>, others: List<Spell> }
 
 // Shows the spells with the most extra, in time order. Of those that tie, the earlier is chosen.
 pub fn select_costliest(spells: [Spell], limit: Size) -> Selection {
+  // No spell is dropped or counted twice.
+  claim is_permutation(result.others + result.shown, spells)
+
+  claim result.shown.size == min(limit, spells.size)
+  claim every index in 1..result.shown.size {
+    result.shown[index - 1].from <= result.shown[index].from
+  }
+
+  claim every chosen in result.shown {
+    every other in result.others {
+      chosen.extra > other.extra or (chosen.extra == other.extra and chosen.from <= other.from)
+    }
+  }
+
   var others = spells.sorted_by(spell => (spell.extra, -spell.from))
   shown = others.split_off(max(others.size - limit, 0))
   Selection { shown: shown.sorted_by(spell => spell.from), others }
