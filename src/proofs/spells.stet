@@ -65,11 +65,12 @@ proof fn spell_is_true(
       and temperature_at(readings, trip, gap, spans[index].from) == spans[index].celsius
   }
 
-  // The minutes on either side of the spell are in the spans on either side of it.
+  // The minute before the spell is in the span before it,
   prove if start > 0 {
     temperature_at(readings, trip, gap, spell.from - 1) == spans[start - 1].celsius
   }
 
+  // and the minute after it is in the span after it.
   prove if end < spans.size {
     temperature_at(readings, trip, gap, spell.to) == spans[end].celsius
   }
@@ -90,9 +91,6 @@ proof fn sum_by_spell(spells: [Spell], from: Int, to: Int, weight: fn(Int) -> In
     sum_by_spell(spells[..spells.size - 1], from, last.from, weight)
     range_list_join(from, last.from, last.to)
     range_list_join(from, last.to, to)
-    sum_bounds(range_list(last.to, to), weight, 0, 0)
-  } else {
-    sum_bounds(range_list(from, to), weight, 0, 0)
   }
 }
 
