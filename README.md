@@ -22,6 +22,8 @@ That prints [sample/report.txt](sample/report.txt). This is one of its six made-
       Probe     Used  Measured  Unknown   Warm  Frozen  Coldest  Warmest
           1   67h12m    60h00m    0h00m  0h00m   0h00m    0.6 C    2.0 C
           2  105h24m    60h00m    0h00m  4h45m   0h00m    1.2 C   22.0 C
+      Warm spells at probe 2: 1, cost 29h13m extra in 4h45m, which put it over the limit
+        2027-01-05 12:15 to 2027-01-05 17:00 UTC, up to 22.0 C, cost 29h13m extra in 4h45m
 
 It exits with 0 if every load passes, 1 if any doesn't, 2 for bad input and 3 if output was lost. A
 list with no loads is bad input.
@@ -29,9 +31,10 @@ list with no loads is bad input.
 | Input | What it has |
 |-|-|
 | LOADS | `load`, `product`, `departed` and `arrived` (as in 2027-01-04T06:00:00Z, or with an offset), and `logger`, the name of a dump in the loggers' folder |
-| `--products` | `product`, the old range for the mean (`range_low`, `range_high`), `freezes_at`, `allowed_loss_hours` and `allowed_gap_minutes` |
+| `--products` | `product`, the old range for the mean (`range_low`, `range_high`), `freezes_at`, `allowed_loss_hours`, `allowed_gap_minutes` and, if you like, `hidden_spell_hours` |
 | `--aging` | `product`, `celsius` and `rate`, the hours of shelf life lost in one hour at that temperature |
 | `--loggers` | The dumps, in the format that [legacy/tlog.h](legacy/tlog.h) describes |
+| `--spells` | How many warm spells to show at each probe, from 0 to 1000. It's 3 if you don't say |
 
 A logger's file may have up to 10,000,000 bytes. A larger one is unreadable, whatever it holds, so its
 load is held for review with no old verdict, and the run goes on.
@@ -47,7 +50,7 @@ is unknown, and no loss is guessed for it. Minutes above `range_high` are warm, 
 Nobody knows when the temperature changed between two readings, so **a change is seen up to one
 sampling interval late,** whether it's a rise or a fall. A reading may be charged for no minutes, as
 when it's taken at the arrival or just before a silence that's too long. It still counts for Coldest
-and Warmest, for freezing, for passing the table's end and for the list of hidden warm spells.
+and Warmest, for freezing and for passing the table's end, but it makes no warm spell.
 
 | Verdict | When |
 |-|-|
@@ -56,7 +59,23 @@ and Warmest, for freezing, for passing the table's end and for the list of hidde
 | PASS | Otherwise |
 
 The costliest stretch is the unbroken run of measured time that lost the most beyond the probe's own
-average rate, at the probe that lost the most. [NOTES.md](NOTES.md) has the finer rules.
+average rate, at the probe that lost the most.
+
+## Warm spells
+A spell is a whole, unbroken run of warm minutes at one probe. Its **extra** is what those minutes
+lost, less what they'd have lost at `range_high`. The report sums each probe's spells, and says if
+they put it over the limit. Then it shows those with the most extra in time order, and sums the
+others. A spell cost "at least" its extra if it's next to an unknown minute or was warmer than the
+table goes, and so does any sum that includes it.
+
+Whatever its verdict, a load is listed as hiding a warm spell if the old verdict accepted it, and some
+probe has spells that do any of these:
+- cost `hidden_spell_hours` of extra or more in all. If that's missing or blank, it's a twentieth of
+  the allowed loss;
+- put that probe over the limit;
+- have a minute that's warmer than the table goes.
+
+The list runs from the most extra to the least. [NOTES.md](NOTES.md) has the finer rules.
 
 ## What's proved
 These hold for any readings that the decoder returns, and any table, limits and trip, provided that
@@ -83,9 +102,19 @@ states the rules for each minute from the readings alone.
   or the first of those that tie. Its cost and highest temperature are those of its own minutes, which
   are all measured. No other such stretch ran further ahead of that probe's average, whichever minutes
   it starts and ends on.
+- **Every warm minute is in exactly one spell,** so a probe's spells add up to its Warm time. Each is a
+  whole run of warm minutes, with their extra and their highest temperature. It's marked as in doubt
+  exactly when it's next to an unknown minute or was warmer than the table goes.
+- **The extra is what staying in range would have saved.** A probe's extra is exactly its loss, less
+  what it would have lost had each warm minute been at `range_high`. No spell's extra is negative.
+- **The costliest spells are chosen.** For any N, that many of a probe's spells are chosen, or all if
+  there are fewer, in time order. None of the rest has more extra, or as much and an earlier start.
+  Each spell is either chosen or among the rest.
 - **Hidden warm spells.** A decoded load counts as hiding one exactly when the old verdict accepted
-  it, and a probe that read warm lost too much or read past the table. The one that lost the most is
-  picked.
+  it, and a probe has spells that reach the threshold, put it over the limit or go past the table. Of
+  those probes, the one with the most extra is picked, or the first of those that tie.
+- **Neither `--spells` nor the threshold changes a verdict.** A decoded load's verdict comes from its
+  dump, trip and product alone, and is the same for any threshold.
 - **The exit code.** Once the options are accepted, it's 0 exactly when at least one load was judged,
   every load passed and every part of the report was written. (`--help` exits with 0 too.) Each load
   that was read from the list is judged once, on its own logger, trip and product, and an unreadable
@@ -108,10 +137,14 @@ figures. How those are written out is only tested.
 - That a file at the limit is decoded, and that refusing a larger one takes no more memory than
   reading one at the limit.
 - That the run goes on after a dump has crashed the C module or been refused memory.
-- Reading the CSV files, rounding a trip to whole minutes, and finding and opening each logger's file.
-- The report's text, with its reasons and longest silences, the summary's counts and list, and the
-  exit codes 2 and 3.
+- Reading the CSV files and `--spells`, working out a missing threshold, rounding a trip to whole
+  minutes, and finding and opening each logger's file.
+- The report's text, with its reasons, longest silences and lines for spells, and the rounding and
+  "at least" of their sums. The summary's counts, its list and that list's order, and the exit codes 2
+  and 3.
 - Size. A year of four probes that read every minute takes about 0.3 s and 90 MB. Memory grows with
   the largest dump, by 35 to 140 bytes a reading, and with the CSV files: 100,000 loads take 45 MB.
   A dump at the limit takes about 0.4 s. Measured by hand, a run of 440 of those leveled off at 260 MB,
-  and another 650 MB in the C module's process.
+  and another 650 MB in the C module's process. If every other reading is a spell, such a dump takes
+  about 0.7 s, and 90 of them took 290 MB. The longest report on one load, with `--spells 1000`, is
+  about 22 MB.

@@ -7,10 +7,10 @@ import ./loss {
   is_run, loss_over, no_run_exceeds, total_loss,
 }
 import ./minutes {
-  are_true_spells, cost_in_range, is_true_spell, is_warm_at, loss_in_range, cost_of, count_minutes,
-  excess_between, has_unknown_minute, is_frozen, is_inside_silence, is_measured_between,
-  is_true_stretch, is_unbeaten, is_warm, loss_between, reading_after, reading_before,
-  temperature_at, trip_loss, usual_rate,
+  are_true_spells, cost_in_range, cost_of, count_minutes, excess_between, has_unknown_minute,
+  is_frozen, is_inside_silence, is_measured_between, is_true_spell, is_true_stretch, is_unbeaten,
+  is_warm, is_warm_at, loss_between, loss_in_range, reading_after, reading_before, temperature_at,
+  trip_loss, usual_rate,
 }
 import ./product { Product }
 import ./timeline {
