@@ -1,7 +1,11 @@
 # Notes
 
 ## Open questions for the owner
-None.
+- Should a glitch break a silence? The ticket carries the last real reading through a glitch, with no
+  limit, so a probe that gave only its error code for a whole day could pass. That clashes with rule 3,
+  which is kept: if real readings are further apart than the allowed gap, all the time between them is
+  unknown, whatever glitches it has. So a probe that reads every 20 minutes, with an allowed gap of 30,
+  is still held for review after a single glitch.
 
 ## Rules that must always hold
 1. A cold spell never gives back shelf life already lost.
@@ -18,6 +22,8 @@ None.
    time.
 10. A probe's extra is exactly what it would have saved had each warm minute been at `range_high`.
 11. Neither `--spells` nor the threshold for hidden spells changes a verdict.
+12. No minute is ever charged at a glitch's 85.0 C.
+13. A load with no glitch in its trip is reported exactly as it was before glitches were left out.
 
 ## Other rules
 - Between two rows of a table, the rate follows a straight line, and is rounded up to a thousandth.
@@ -33,6 +39,10 @@ None.
   minutes, if the load left at 06:00.
 - Once a silence passes the allowed gap, even its first minutes are unknown. So a later arrival can
   show a lower loss, marked "at least". That can turn REJECT into REVIEW, but never into PASS.
+- A glitch is a reading of exactly 85.0 C, even for a product whose table or range goes that high. Only
+  the old verdict, its mean and the count of glitches take it in. Elsewhere, "reading" means a real one.
+- A probe that gave only glitches during the trip "has no readings from the trip", and its glitches
+  are counted in the next sentence. The count has no commas, as in "1200 glitches".
 - No freeze is too brief to count. One reading at or below the product's freezing point rejects the load.
 - A probe with no readings from the trip is all unknown, even if the trip is shorter than the gap.
 - A trip is widened to whole minutes, and a reading at either end of that counts. So an arrival at
