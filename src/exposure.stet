@@ -8,9 +8,9 @@ import ./loss {
 }
 import ./minutes {
   are_true_spells, cost_in_range, cost_of, count_minutes, excess_between, has_unknown_minute,
-  is_frozen, is_inside_silence, is_measured_between, is_true_spell, is_true_stretch, is_unbeaten,
-  is_warm, is_warm_at, loss_between, loss_in_range, reading_after, reading_before, temperature_at,
-  trip_loss, usual_rate,
+  is_frozen, is_inside_silence, is_measured_between, is_real, is_real_in_trip, is_true_spell,
+  is_true_stretch, is_unbeaten, is_warm, is_warm_at, loss_between, loss_in_range, reading_after,
+  reading_before, temperature_at, trip_loss, usual_rate,
 }
 import ./product { Product }
 import ./timeline {
@@ -78,19 +78,19 @@ pub fn exposure_of(readings: Readings, trip: Trip, product: Product) -> Exposure
     }
   }
 
-  // No reading is overlooked, not even one that stands for no minutes, between two silences.
+  // No real reading is overlooked, not even one that stands for no minutes, between two silences.
   claim every reading in readings {
-    if trip.departed <= reading.at <= trip.arrived {
+    if is_real_in_trip(reading, trip) {
       result.coldest is some(coldest)
         and result.warmest is some(warmest)
         and coldest <= reading.celsius <= warmest
     }
   }
 
-  // And the coldest and the warmest were really read, during the trip.
+  // And the coldest and the warmest are real readings from the trip.
   claim every extreme in [result.coldest, result.warmest] {
     extreme is none or any reading in readings {
-      trip.departed <= reading.at <= trip.arrived and reading.celsius == extreme
+      is_real_in_trip(reading, trip) and reading.celsius == extreme
     }
   }
 
@@ -110,7 +110,7 @@ pub fn exposure_of(readings: Readings, trip: Trip, product: Product) -> Exposure
 
   spans = spans_of(readings, trip, product.allowed_gap)
   proof totals_by_minute(spans, readings, trip, product)
-  temperatures = readings.filter(reading => trip.includes(reading)).map(reading => reading.celsius)
+  temperatures = readings.filter(reading => trip.relies_on(reading)).map(reading => reading.celsius)
   lost = loss_over(spans, product.aging)
   measured = minutes_where(spans, span => span.celsius is not none)
   proof loss_is_at_most(spans, product.aging, aging.highest_rate.units)
@@ -162,8 +162,8 @@ pub proof fn loss_is_never_given_back(
   trip_loss_grows(readings, sooner, later, product)
 }
 
-// A warm reading isn't charged for longer than a cold one would be in its place. If two probes read
-// at the same times, and just one of them is warm at each, they share out the measured minutes.
+// A warm reading isn't charged for longer than a cold one would be in its place. If two probes have
+// real readings at the same times, and just one is warm at each, they share the measured minutes.
 pub proof fn warm_and_cold_last_alike(
   readings: Readings,
   opposites: Readings,
@@ -183,7 +183,10 @@ pub proof fn warm_and_cold_last_alike(
 spec fn are_opposite(readings: [Reading], others: [Reading], product: Product) -> Bool {
   readings.size == others.size and every index, reading in readings {
     reading.at == others[index].at
-      and is_warm(reading.celsius, product) != is_warm(others[index].celsius, product)
+      and is_real(reading) == is_real(others[index])
+      and if is_real(reading) {
+        is_warm(reading.celsius, product) != is_warm(others[index].celsius, product)
+      }
   }
 }
 

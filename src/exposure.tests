@@ -28,6 +28,13 @@ test "silent minutes are unknown, and no loss is guessed for them" {
   expect exposure.frozen == 0 and exposure.coldest == -5
 }
 
+test "a glitch is left out even for a product whose table goes that high" {
+  rows = [aging.Row { celsius: 0, rate: 1 }, aging.Row { celsius: 100, rate: 101 }]
+  product = Product { ..berries(), allowed_gap: 60, aging: aging.Table(rows) }
+  exposure = exposure_of(every_half_hour([90, 85, 90, 85, 90]), two_hours, product)
+  expect exposure.lost == Life(120 * 91) and exposure.coldest == 90
+}
+
 test "the longest trip at the highest rate doesn't overflow" {
   product = Product {
     ..berries(),

@@ -7,12 +7,19 @@ import ./timeline { Trip }
 import ./units { Celsius, Reading, Readings }
 import ./warmth { Spell, are_apart }
 
+// A reading of exactly 85.0 C is a glitch, and any other is real.
+pub spec fn is_real(reading: Reading) -> Bool { reading.celsius != 85.0 }
+
+pub spec fn is_real_in_trip(reading: Reading, trip: Trip) -> Bool {
+  is_real(reading) and trip.departed <= reading.at <= trip.arrived
+}
+
 pub spec fn reading_before(readings: [Reading], trip: Trip, minute: Int) -> Reading? {
-  readings.last_where(reading => trip.departed <= reading.at <= minute)
+  readings.last_where(reading => is_real(reading) and trip.departed <= reading.at <= minute)
 }
 
 pub spec fn reading_after(readings: [Reading], trip: Trip, minute: Int) -> Reading? {
-  readings.first_where(reading => minute < reading.at <= trip.arrived)
+  readings.first_where(reading => is_real(reading) and minute < reading.at <= trip.arrived)
 }
 
 // The temperature from `minute` to the next one, or none if it's unknown.
@@ -35,7 +42,7 @@ pub spec fn has_unknown_minute(readings: Readings, trip: Trip, product: Product)
   }
 }
 
-// The moment is in a silence that's longer than allowed, and isn't the reading that began it.
+// The moment is in a silence that's longer than allowed, and isn't the real reading that began it.
 pub spec fn is_inside_silence(
   readings: [Reading],
   trip: Trip,
@@ -43,7 +50,7 @@ pub spec fn is_inside_silence(
   moment: Int,
 ) -> Bool {
   temperature_at(readings, trip, allowed_gap, moment) is none
-    and every reading in readings { reading.at != moment }
+    and every reading in readings { not is_real(reading) or reading.at != moment }
 }
 
 pub spec fn is_warm(temperature: Celsius?, product: Product) -> Bool {

@@ -12,6 +12,10 @@ const freezes_at = -10
 
 pub data Sample { minute: Int, tenths: Int }
 
+fn real_samples(samples: [Sample]) -> List<Sample> {
+  samples.filter(sample => sample.tenths != 850)
+}
+
 pub data Stretch { from: Int, to: Int, lost: Int, warmest: Int }
 
 pub data Spell { from: Int, to: Int, warmest: Int, extra: Int, is_partial: Bool }
@@ -23,6 +27,8 @@ pub data Totals {
   unknown: Int,
   warm: Int,
   frozen: Int,
+  coldest: Int?,
+  warmest: Int?,
   stretch: Stretch?,
   spells: List<Spell>,
 }
@@ -46,9 +52,10 @@ fn Rules.temperature(self, samples: [Sample], departed: Int, arrived: Int, minut
 
 // The samples have to be those within the trip.
 pub fn Rules.totals_of(self, samples: [Sample], departed: Int, arrived: Int) -> Totals {
+  real = real_samples(samples)
   minutes = List.filled_by(
     arrived - departed,
-    offset => @temperature(samples, departed, arrived, departed + offset),
+    offset => @temperature(real, departed, arrived, departed + offset),
   )
   known = minutes.filter_map(tenths => tenths)
   lost = known.sum(tenths => @rate(tenths))
@@ -58,6 +65,8 @@ pub fn Rules.totals_of(self, samples: [Sample], departed: Int, arrived: Int) -> 
     unknown: minutes.count(tenths => tenths is none),
     warm: known.count(tenths => tenths > range_high),
     frozen: known.count(tenths => tenths <= freezes_at),
+    coldest: real.map(sample => sample.tenths).min(),
+    warmest: real.map(sample => sample.tenths).max(),
     stretch: if known.is_empty() {
       none
     } else {
@@ -111,7 +120,7 @@ fn Rules.stretch_of(self, minutes: [Int?], departed: Int, average: Int) -> Stret
 }
 
 pub fn Rules.verdict_of(self, probes: [List<Sample>], totals: [Totals]) -> Str {
-  all_samples = probes.flat_map(samples => samples)
+  all_samples = probes.flat_map(samples => real_samples(samples))
   if totals.any(probe => probe.lost > @allowed_loss) { return "reject" }
   if all_samples.any(sample => sample.tenths <= freezes_at) { return "reject" }
   if totals.any(probe => probe.unknown > 0) { return "review" }

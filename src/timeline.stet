@@ -1,7 +1,7 @@
 // Turns one probe's uneven readings into spans of time, each either measured or unknown.
 part proofs/timeline
 
-import ./minutes { reading_after, reading_before, temperature_at }
+import ./minutes { is_real, is_real_in_trip, reading_after, reading_before, temperature_at }
 import ./units { Celsius, Minute, Minutes, Reading, Readings }
 
 pub data Trip { departed: Minute, arrived: Minute } where departed < arrived
@@ -10,6 +10,11 @@ pub fn Trip.minutes(self) -> Minutes { @arrived - @departed }
 
 // Readings from before the departure or after the arrival say nothing about the load.
 pub fn Trip.includes(self, reading: Reading) -> Bool { @departed <= reading.at <= @arrived }
+
+// Nor do glitches, so they don't break a silence either.
+pub fn Trip.relies_on(self, reading: Reading) -> Bool {
+  @includes(reading) and not reading.is_glitch()
+}
 
 // The minutes from `from` up to but not including `to`. They're unknown if there's no temperature.
 pub data Span { from: Minute, to: Minute, celsius: Celsius? } where from < to
@@ -28,14 +33,16 @@ pub spec fn are_consecutive(spans: [Span]) -> Bool {
   spans.size > 0 and cover(spans, spans[0].from, spans[spans.size - 1].to)
 }
 
-// Something was read in the `allowed_gap` minutes that follow `minute`.
+// A real temperature was read in the `allowed_gap` minutes that follow `minute`.
 pub spec fn is_heard_after(readings: [Reading], minute: Int, allowed_gap: Int) -> Bool {
-  any reading in readings { minute < reading.at <= minute + allowed_gap }
+  any reading in readings {
+    is_real(reading) and minute < reading.at <= minute + allowed_gap
+  }
 }
 
-// The probe has a reading from the trip, and no silence in it that's longer than allowed.
+// The probe has a real reading from the trip, and no silence in it that's longer than allowed.
 pub spec fn is_always_heard(readings: [Reading], trip: Trip, allowed_gap: Int) -> Bool {
-  (any reading in readings { trip.departed <= reading.at <= trip.arrived })
+  (any reading in readings { is_real_in_trip(reading, trip) })
     and every minute in trip.departed..trip.arrived - allowed_gap {
       is_heard_after(readings, minute, allowed_gap)
     }
@@ -81,9 +88,9 @@ pub fn spans_of(readings: Readings, trip: Trip, allowed_gap: Minutes) -> List<Sp
       spans.all(span => span.celsius is not none)
     }
 
-    // `last` is the latest reading of the trip so far, if there has been one.
+    // `last` is the latest real reading of the trip so far, if there has been one.
     invariant every earlier in readings[..index] {
-      if trip.includes(earlier) { earlier.at <= last.at and last.celsius is not none }
+      if trip.relies_on(earlier) { earlier.at <= last.at and last.celsius is not none }
     }
 
     invariant if spans.all(span => span.celsius is not none) {
@@ -93,12 +100,14 @@ pub fn spans_of(readings: Readings, trip: Trip, allowed_gap: Minutes) -> List<Sp
     // The spans so far are final: no later reading changes them.
     invariant follow_readings(spans, readings, trip, allowed_gap)
     invariant if last.celsius is some(celsius) {
-      any earlier in readings[..index] { earlier.at == last.at and earlier.celsius == celsius }
+      any earlier in readings[..index] {
+        is_real(earlier) and earlier.at == last.at and earlier.celsius == celsius
+      }
     } else {
       last.at == trip.departed
     }
 
-    if not trip.includes(reading) { continue }
+    if not trip.relies_on(reading) { continue }
     next = Mark { at: reading.at, celsius: reading.celsius }
     proof neighbors_decide(readings, trip, allowed_gap, last, next)
     prove next.at - last.at <= allowed_gap or not is_heard_after(readings, last.at, allowed_gap)
@@ -112,7 +121,7 @@ pub fn spans_of(readings: Readings, trip: Trip, allowed_gap: Minutes) -> List<Sp
   spans
 }
 
-// A reading, or else one of the trip's ends, which has no temperature.
+// A real reading, or else one of the trip's ends, which has no temperature.
 data Mark { at: Minute, celsius: Celsius? }
 
 // Nobody knows when the temperature changed between two readings, so the first holds until the

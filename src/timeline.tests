@@ -30,3 +30,18 @@ test "a probe with no readings is unknown, even on a trip that's shorter than th
   expect spans_of([], Trip { departed: 0, arrived: 5 }, 30)
     == [Span { from: 0, to: 5, celsius: none }]
 }
+
+test "the last real reading carries on through glitches, and the first reaches back over them" {
+  expect spans_for([(100, 85), (110, 85), (120, 1), (130, 85), (140, 2), (160, 85)])
+    == [(100, 120, 1), (120, 140, 1), (140, 160, 2)]
+}
+
+test "a glitch doesn't break a silence" {
+  expect spans_for([(110, 1), (125, 85), (140, 2)]) == [(100, 110, 1), (110, 140, 1), (140, 160, 2)]
+  expect spans_for([(110, 1), (125, 85), (141, 2)]) == spans_for([(110, 1), (141, 2)])
+}
+
+test "a probe with only glitches is unknown, even on a trip that's shorter than the gap" {
+  expect spans_of([Reading { at: 2, celsius: 85 }], Trip { departed: 0, arrived: 5 }, 30)
+    == [Span { from: 0, to: 5, celsius: none }]
+}

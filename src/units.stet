@@ -12,6 +12,11 @@ pub type Celsius = Degrees where -3276.7 <= it <= 3276.7
 
 pub data Reading { at: Minute, celsius: Celsius }
 
+// Some probes record this when they restart. It's an error code, and not a temperature.
+const restart_code: Celsius = 85.0
+
+pub fn Reading.is_glitch(self) -> Bool { @celsius == restart_code }
+
 // What one probe read, oldest first.
 pub type Readings = List<Reading>
   where every index in 1..it.size { it[index - 1].at < it[index].at }

@@ -1,7 +1,9 @@
 // The new verdict on a load, which goes by each of its probes and never by their average.
 import ./exposure { Exposure, exposure_of, trip_loss_grows }
 import ./logger { Dump, MeanVerdict }
-import ./minutes { has_unknown_minute, is_true_stretch, is_unbeaten, is_warm, trip_loss }
+import ./minutes {
+  has_unknown_minute, is_real_in_trip, is_true_stretch, is_unbeaten, is_warm, trip_loss,
+}
 import ./product { Product }
 import ./timeline { Trip, is_always_heard, is_heard_after }
 import ./units { Readings }
@@ -123,7 +125,7 @@ pub proof fn threshold_changes_no_verdict(
 
 spec fn is_harmed(readings: Readings, trip: Trip, product: Product) -> Bool {
   trip_loss(readings, trip, product) > product.allowed_loss.units or any reading in readings {
-    trip.departed <= reading.at <= trip.arrived and reading.celsius <= product.freezes_at
+    is_real_in_trip(reading, trip) and reading.celsius <= product.freezes_at
   }
 }
 
@@ -135,7 +137,7 @@ spec fn is_never_silent(readings: Readings, trip: Trip, product: Product) -> Boo
 
 spec fn is_within_table(readings: Readings, trip: Trip, product: Product) -> Bool {
   every reading in readings {
-    if trip.departed <= reading.at <= trip.arrived {
+    if is_real_in_trip(reading, trip) {
       any row in product.aging.rows { reading.celsius <= row.celsius }
     }
   }
@@ -148,9 +150,8 @@ spec fn is_sound(readings: Readings, trip: Trip, product: Product) -> Bool {
 }
 
 spec fn Probe.describes(self, readings: Readings, trip: Trip, product: Product) -> Bool {
-  has_warm_reading = readings.any(
-    reading => trip.departed <= reading.at <= trip.arrived and reading.celsius > product.range_high
-  )
+  has_warm_reading =
+    readings.any(reading => is_real_in_trip(reading, trip) and reading.celsius > product.range_high)
   @exposure.adds_up(readings, trip, product)
     and @exposure.has_its_spells(readings, trip, product)
     and @exposure.measured + @exposure.unknown == trip.arrived - trip.departed

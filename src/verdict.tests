@@ -45,6 +45,22 @@ test "a reading that's too warm for the table holds a load for review" {
   expect verdict_with(every_half_hour([0, 0, 0, 0, 20.1])) == :review
 }
 
+test "a glitch doesn't hold a load, but a tenth of a degree to either side of it does" {
+  (celsius, verdict) = each(
+    (Degrees(84.9), Verdict.review),
+    (Degrees(85), Verdict.pass),
+    (Degrees(85.1), Verdict.review),
+  )
+  expect verdict_with(readings_at([(30, 0), (50, celsius), (60, 0), (90, 0)])) == verdict
+}
+
+test "a probe that gives only glitches for longer than the allowed gap never passes" {
+  expect verdict_with(readings_at([(30, 0), (40, 85), (50, 85), (61, 0), (90, 0)])) == :review
+  expect verdict_with(every_half_hour([0, 85, 85, 85, 85])) == :review
+  expect verdict_with(every_half_hour([85, 85, 85, 85, 0])) == :review
+  expect verdict_with(every_half_hour([85, 85, 85, 85, 85])) == :review
+}
+
 test "the old verdict has no say in the new one" {
   expect assessed([cold()], is_accepted: false).verdict == :pass
 }
@@ -89,6 +105,7 @@ table Level     | tenths: i16 {
   almost_frozen | -9
   frozen        | -10
   missed        | no_reading
+  glitch        | 850
 }
 
 type Wait = Int where 1 <= it <= 7
@@ -197,6 +214,8 @@ fn totals_of(exposure: Exposure) -> model.Totals {
     unknown: exposure.unknown,
     warm: exposure.warm,
     frozen: exposure.frozen,
+    coldest: exposure.coldest.map(celsius => celsius.units),
+    warmest: exposure.warmest.map(celsius => celsius.units),
     stretch: exposure.costliest.map(stretch => model.Stretch {
       from: stretch.from,
       to: stretch.to,

@@ -35,6 +35,12 @@ test "a reading that's charged for no minutes makes no spell" {
   expect spells_in(readings_at([])).is_empty()
 }
 
+test "a glitch neither starts a spell nor ends one" {
+  readings = readings_at([(10, 0), (20, 85), (30, 10), (40, 85), (50, 10), (60, 0), (90, 0)])
+  expect spells_in(readings)
+    == [Spell { from: 30, to: 60, warmest: 10, extra: 36, is_partial: false }]
+}
+
 test "a range that ends past the table makes spells with no known extra" {
   expect spells_in(every_half_hour([22, 26, 0, 0, 0]), Product { ..berries(), range_high: 25 })
     == [Spell { from: 30, to: 60, warmest: 26, extra: 0, is_partial: true }]

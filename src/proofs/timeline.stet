@@ -2,10 +2,12 @@
 part of timeline
 
 spec fn is_reading(mark: Mark, readings: [Reading]) -> Bool {
-  any reading in readings { reading.at == mark.at and reading.celsius == mark.celsius }
+  any reading in readings {
+    is_real(reading) and reading.at == mark.at and reading.celsius == mark.celsius
+  }
 }
 
-// Between two marks with no reading between them, no other reading matters.
+// Between two marks with no real reading between them, no other reading matters.
 proof fn neighbors_decide(
   readings: Readings,
   trip: Trip,
@@ -17,7 +19,7 @@ proof fn neighbors_decide(
   require is_reading(first, readings) or (first.celsius is none and first.at == trip.departed)
   require is_reading(second, readings) or (second.celsius is none and second.at == trip.arrived)
   require every reading in readings {
-    not trip.includes(reading)
+    not trip.relies_on(reading)
       or (first.celsius is not none and reading.at <= first.at)
       or (second.celsius is not none and reading.at >= second.at)
   }
