@@ -28,6 +28,7 @@ pub data Exposure {
   longest_silence: Minutes,
   coldest: Celsius?,
   warmest: Celsius?,
+  glitches: Size,               // Those in the trip. The other figures leave them out.
   costliest: Stretch?,          // There's none if nothing was measured.
   spells: Frozen<List<Spell>>,  // There may be very many, so copies of a probe share them.
 }
@@ -138,6 +139,7 @@ pub fn exposure_of(readings: Readings, trip: Trip, product: Product) -> Exposure
     longest_silence: longest_silence(spans),
     coldest: temperatures.min(),
     warmest: temperatures.max(),
+    glitches: readings.count(reading => trip.includes(reading) and reading.is_glitch()),
     costliest,
     spells: Frozen.of(spells),
   }

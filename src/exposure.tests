@@ -35,6 +35,11 @@ test "a glitch is left out even for a product whose table goes that high" {
   expect exposure.lost == Life(120 * 91) and exposure.coldest == 90
 }
 
+test "glitches are counted from the departure to the arrival, both included" {
+  readings = readings_at([(9, 85), (10, 85), (15, 0), (20, 85), (21, 85)])
+  expect exposure_of(readings, Trip { departed: 10, arrived: 20 }, berries()).glitches == 2
+}
+
 test "the longest trip at the highest rate doesn't overflow" {
   product = Product {
     ..berries(),

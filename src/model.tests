@@ -29,6 +29,7 @@ pub data Totals {
   frozen: Int,
   coldest: Int?,
   warmest: Int?,
+  glitches: Int,
   stretch: Stretch?,
   spells: List<Spell>,
 }
@@ -67,6 +68,7 @@ pub fn Rules.totals_of(self, samples: [Sample], departed: Int, arrived: Int) -> 
     frozen: known.count(tenths => tenths <= freezes_at),
     coldest: real.map(sample => sample.tenths).min(),
     warmest: real.map(sample => sample.tenths).max(),
+    glitches: samples.size - real.size,
     stretch: if known.is_empty() {
       none
     } else {

@@ -65,7 +65,7 @@ fn details_of(assessment: Assessment, product: Product) -> List<Text> {
     lines.push("Costliest stretch: {stretch_text(stretch)}")
   }
 
-  lines.append(assessment.probes.flat_map(each => reasons(each, product)))
+  lines.append(assessment.probes.flat_map(each => remarks(each, product)))
   lines.append(probe_table(assessment.probes))
   lines
 }
@@ -79,24 +79,31 @@ fn old_verdict(judged: MeanVerdict) -> Text {
   }
 }
 
-fn reasons(probe: Probe, product: Product) -> List<Text> {
-  var reasons = List<Text>()
-  if probe.findings.lost_too_much { reasons.push("used more shelf life than is allowed") }
+// What's wrong at the probe, and then its glitches, which are only a notice.
+fn remarks(probe: Probe, product: Product) -> List<Text> {
+  var remarks = List<Text>()
+  if probe.findings.lost_too_much { remarks.push("used more shelf life than is allowed") }
   if probe.findings.froze {
-    reasons.push("fell to the freezing point of {product.freezes_at} C or below")
+    remarks.push("fell to the freezing point of {product.freezes_at} C or below")
   }
 
   if probe.findings.was_off_table {
-    reasons.push("rose past the aging table's end at {product.aging.warmest()} C")
+    remarks.push("rose past the aging table's end at {product.aging.warmest()} C")
   }
 
-  if probe.findings.was_silent { reasons.push(silence(probe.exposure, product)) }
-  reasons.map(reason => "Probe {probe.number} {reason}.")
+  if probe.findings.was_silent { remarks.push(silence(probe.exposure, product)) }
+  if probe.exposure.glitches > 0 { remarks.push(glitch_notice(probe.exposure.glitches)) }
+  remarks.map(remark => "Probe {probe.number} {remark}.")
 }
 
 fn silence(exposure: Exposure, product: Product) -> Text {
   if exposure.warmest is none { return "has no readings from the trip" }
   "was silent for {duration(exposure.longest_silence)}, and the allowed gap is {duration(product.allowed_gap)}"
+}
+
+fn glitch_notice(count: Size) -> Text {
+  if count == 1 { return "had 1 glitch, which was left out" }
+  "had {count} glitches, which were left out"
 }
 
 fn probe_table(probes: [Probe]) -> List<Text> {

@@ -36,6 +36,19 @@ test "every reason is given, and a loss that may be higher says so" {
   expect lines[7] == "  Probe 1 was silent for 1h20m, and the allowed gap is 0h30m."
 }
 
+test "a probe's glitches are told of after all else about it, and before the next probe" {
+  troubled = readings_at([(0, -2), (20, 21), (60, 85), (100, 0)])
+  report = report_on([troubled, every_half_hour([85, 85, 85])], 2)
+  expect report.lines()[5..11] == [
+    "  Probe 1 fell to the freezing point of -1.0 C or below.",
+    "  Probe 1 rose past the aging table's end at 20.0 C.",
+    "  Probe 1 was silent for 1h20m, and the allowed gap is 0h30m.",
+    "  Probe 1 had 1 glitch, which was left out.",
+    "  Probe 2 has no readings from the trip.",
+    "  Probe 2 had 3 glitches, which were left out.",
+  ]
+}
+
 // The report on a trip of one minute, which loses just `lost`.
 fn report_on_loss(lost: Rate, allowed_loss: Life) -> List<Text> {
   product = Product {

@@ -216,6 +216,7 @@ fn totals_of(exposure: Exposure) -> model.Totals {
     frozen: exposure.frozen,
     coldest: exposure.coldest.map(celsius => celsius.units),
     warmest: exposure.warmest.map(celsius => celsius.units),
+    glitches: exposure.glitches,
     stretch: exposure.costliest.map(stretch => model.Stretch {
       from: stretch.from,
       to: stretch.to,
