@@ -7,10 +7,10 @@ import ./loss {
   is_run, loss_over, no_run_exceeds, total_loss,
 }
 import ./minutes {
-  are_true_spells, cost_in_range, cost_of, count_minutes, excess_between, has_unknown_minute,
-  is_frozen, is_inside_silence, is_measured_between, is_real, is_real_in_trip, is_true_spell,
-  is_true_stretch, is_unbeaten, is_warm, is_warm_at, loss_between, loss_in_range, reading_after,
-  reading_before, temperature_at, trip_loss, usual_rate,
+  are_true_spells, cost_in_range, cost_of, count_glitches, count_minutes, excess_between,
+  has_unknown_minute, is_frozen, is_inside_silence, is_measured_between, is_real, is_real_in_trip,
+  is_true_spell, is_true_stretch, is_unbeaten, is_warm, is_warm_at, loss_between, loss_in_range,
+  reading_after, reading_before, temperature_at, trip_loss, usual_rate,
 }
 import ./product { Product }
 import ./timeline {
@@ -33,7 +33,7 @@ pub data Exposure {
   spells: Frozen<List<Spell>>,  // There may be very many, so copies of a probe share them.
 }
 
-// Each total is what the readings give, taken one minute at a time.
+// Each total is what the readings give, with time taken one minute at a time.
 pub spec fn Exposure.adds_up(self, readings: Readings, trip: Trip, product: Product) -> Bool {
   gap = product.allowed_gap
   @lost.units == trip_loss(readings, trip, product)
@@ -41,6 +41,7 @@ pub spec fn Exposure.adds_up(self, readings: Readings, trip: Trip, product: Prod
     and @unknown == count_minutes(readings, trip, gap, read => read is none)
     and @warm == count_minutes(readings, trip, gap, read => is_warm(read, product))
     and @frozen == count_minutes(readings, trip, gap, read => is_frozen(read, product))
+    and @glitches == count_glitches(readings, trip)
 }
 
 pub spec fn Exposure.has_its_spells(
@@ -94,6 +95,10 @@ pub fn exposure_of(readings: Readings, trip: Trip, product: Product) -> Exposure
       is_real_in_trip(reading, trip) and reading.celsius == extreme
     }
   }
+
+  // A glitch is never shown as a temperature.
+  claim result.coldest != 85.0 and result.warmest != 85.0 and result.costliest?.warmest != 85.0
+  claim every spell in result.spells { spell.warmest != 85.0 }
 
   // There's a stretch if anything was measured, and none ran further ahead of the probe's average.
   claim (result.costliest is none) == (result.measured == 0)

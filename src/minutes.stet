@@ -14,6 +14,10 @@ pub spec fn is_real_in_trip(reading: Reading, trip: Trip) -> Bool {
   is_real(reading) and trip.departed <= reading.at <= trip.arrived
 }
 
+pub spec fn count_glitches(readings: [Reading], trip: Trip) -> Int {
+  readings.count(reading => not is_real(reading) and trip.departed <= reading.at <= trip.arrived)
+}
+
 pub spec fn reading_before(readings: [Reading], trip: Trip, minute: Int) -> Reading? {
   readings.last_where(reading => is_real(reading) and trip.departed <= reading.at <= minute)
 }

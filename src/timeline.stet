@@ -69,6 +69,9 @@ pub fn spans_of(readings: Readings, trip: Trip, allowed_gap: Minutes) -> List<Sp
 
   claim follow_readings(result, readings, trip, allowed_gap)
 
+  // No minute is ever charged at a glitch's temperature.
+  claim every span in result { span.celsius != 85.0 }
+
   // If every minute counts as measured, the probe was never silent for longer than is allowed.
   claim if result.all(span => span.celsius is not none) {
     every minute in trip.departed..trip.arrived - allowed_gap {
