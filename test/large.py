@@ -1,6 +1,7 @@
 #!/usr/bin/env python3
 """Runs the built program, $PROGRAM, on a long trip, a wide logger, a large fleet, dumps on both
-sides of the limit on their size, the most warm spells, and a dump that doesn't fit in memory."""
+sides of the limit on their size, the most warm spells, the most glitches, and a dump that doesn't fit
+in memory."""
 import os
 import re
 import struct
@@ -17,10 +18,10 @@ LONG_TASK_ADVICE = re.compile(
 )
 
 
-def write_dump(name, probe_count, minutes, warm_minutes, warm_probes=1):
-    """Every probe reads 0 degrees once a minute, but the last ones read 20 in the warm minutes."""
+def write_dump(name, probe_count, minutes, warm_minutes, warm_probes=1, warm_tenths=200):
+    """Every probe reads 0 degrees once a minute, but the last ones are warm in the warm minutes."""
     cold = struct.pack(f"<{probe_count}h", *[0] * probe_count)
-    warm = cold[: -2 * warm_probes] + struct.pack("<h", 200) * warm_probes
+    warm = cold[: -2 * warm_probes] + struct.pack("<h", warm_tenths) * warm_probes
     contents = b"TLOG" + struct.pack("<BBI", 1, probe_count, minutes) + b"".join(
         struct.pack("<I", minute) + (warm if minute in warm_minutes else cold)
         for minute in range(minutes)
@@ -112,6 +113,16 @@ check(
         "Others: 8360, cost 891h44m extra in 139h20m",
     ],
     options=["--spells", "1000"],
+)
+
+# All of this dump is glitches, but for a real reading every half hour.
+write_dump("glitchy", 1, 1_666_664, {at for at in range(1_666_664) if at % 30}, warm_tenths=850)
+check(
+    [("1973-03-03", "glitchy")],
+    [
+        "Shelf life used: 27768h00m at probe 1, of 30h00m allowed",
+        "Probe 1 had 1610544 glitches, which were left out.",
+    ],
 )
 
 # These files are all one hole, so they take no room on the disk. Refusing a larger one, whatever it
