@@ -61,6 +61,20 @@ and Warmest, for freezing and for passing the table's end, but it makes no warm 
 The costliest stretch is the unbroken run of measured time that lost the most beyond the probe's own
 average rate, at the probe that lost the most.
 
+## Glitches
+Some probes record exactly 85.0 C when they restart. That's an error code, so for every product such a
+reading is a **glitch**, and the new verdict leaves it out. The last real reading of the trip carries
+on through it, or if there's none yet, the first one reaches back. It doesn't count for Coldest,
+Warmest or passing the table's end. Elsewhere on this page, the readings that a load is judged on are
+the real ones. The old verdict and its mean still take in glitches too.
+
+Each probe's glitches in the trip are counted in a sentence, which is only a notice:
+
+    Probe 2 had 3 glitches, which were left out.
+
+But **a glitch doesn't break a silence.** If the real readings on either side are further apart than
+the allowed gap, the time between them is unknown, and the load can't pass.
+
 ## Warm spells
 A spell is a whole, unbroken run of warm minutes at one probe. Its **extra** is what those minutes
 lost, less what they'd have lost at `range_high`. The report sums each probe's spells, and says if
@@ -88,13 +102,16 @@ states the rules for each minute from the readings alone.
 - **Every minute counts.** For each probe, the measured and unknown minutes add up to the trip's
   length. Each minute is unknown, or takes its temperature, as described above. The loss is the sum of
   those minutes' rates, and the warm and frozen minutes are counted from them.
-- **Warm and cold last alike.** If two probes read at the same times, and one is warm whenever the
-  other isn't, their warm minutes add up to the measured minutes of one.
+- **Glitches are left out.** No minute is charged at 85.0 C, and that's never a probe's Coldest or
+  Warmest, or the highest temperature of a stretch or a spell. A probe's count of glitches is that of
+  its 85.0 C readings from departure to arrival, both included.
+- **Warm and cold last alike.** If two probes have their readings and any glitches at the same times,
+  and one is warm whenever the other isn't, their warm minutes add up to the measured minutes of one.
 - **Rates follow the table.** A rate is a row's own, or the straight line between two rows rounded up,
   or past either end the nearest row's. A warmer temperature never has a lower one.
 - **Doubt never passes.** A load never passes if, during the trip, a probe was silent for longer than
-  the allowed gap, has any unknown minute, or read warmer than its table goes. If its logger wasn't
-  read and decoded, it's held for review.
+  the allowed gap, has any unknown minute, or read warmer than its table goes. Time with only glitches
+  counts as silent. If its logger wasn't read and decoded, it's held for review.
 - **Harm is rejected.** A decoded load is rejected exactly when a probe read freezing during the trip,
   or lost more than is allowed. It passes if every probe has readings from the trip and none of these
   things happened.
@@ -133,15 +150,16 @@ figures. How those are written out is only tested.
 ## What's only tested
 - Which of two equally costly stretches is shown. That's compared with a plain minute-by-minute model,
   as are the totals and verdicts, on generated dumps, tables, gaps and limits.
+- That a load with no glitch in its trip is reported as it was before glitches were left out.
 - The C module, also under sanitizers, and the old verdict.
 - That a file at the limit is decoded, and that refusing a larger one takes no more memory than
   reading one at the limit.
 - That the run goes on after a dump has crashed the C module or been refused memory.
 - Reading the CSV files and `--spells`, working out a missing threshold, rounding a trip to whole
   minutes, and finding and opening each logger's file.
-- The report's text, with its reasons, longest silences and lines for spells, and the rounding and
-  "at least" of their sums. The summary's counts, its list and that list's order, and the exit codes 2
-  and 3.
+- The report's text, with its reasons, longest silences, notices of glitches and lines for spells, and
+  the rounding and "at least" of their sums. The summary's counts, its list and that list's order, and
+  the exit codes 2 and 3.
 - Size. A year of four probes that read every minute takes about 0.3 s and 90 MB. Memory grows with
   the largest dump, by 35 to 140 bytes a reading, and with the CSV files: 100,000 loads take 45 MB.
   A dump at the limit takes about 0.4 s. Measured by hand, a run of 440 of those leveled off at 260 MB,
