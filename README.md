@@ -95,53 +95,52 @@ The list runs from the most extra to the least. [NOTES.md](NOTES.md) has the fin
 These hold for any readings that the decoder returns, and any table, limits and trip, provided that
 they fit in memory. The claims measure the code against [src/minutes.stet](src/minutes.stet), which
 states the rules for each minute from the readings alone.
-- **Cold gives nothing back.** With the same readings, a later arrival never shows a lower loss at a
-  probe, unless the earlier arrival falls inside a silence that goes on past the allowed gap. All of
-  that silence is unknown, so its first minutes no longer count. Even then, a load that would have
-  been rejected earlier never passes.
+
+Throughout, a loss is that of the measured minutes, since unknown ones are charged nothing. The proofs
+start from what the CSV readers and the C module return, which includes the old verdict. They stop at
+the verdicts and figures, and how those are written out is only tested.
+- **Cold gives nothing back.** With the same readings, a later arrival never lowers a probe's loss.
+  The one exception is a trip that ended during a silence. If arriving later takes that silence past
+  the allowed gap, all of it becomes unknown. Even then, a rejected load never turns into a pass.
 - **Every minute counts.** For each probe, the measured and unknown minutes add up to the trip's
   length. Each minute is unknown, or takes its temperature, as described above. The loss is the sum of
   those minutes' rates, and the warm and frozen minutes are counted from them.
 - **Glitches are left out.** No minute is charged at 85.0 C, and that's never a probe's Coldest or
   Warmest, or the highest temperature of a stretch or a spell. A probe's count of glitches is that of
   its 85.0 C readings from departure to arrival, both included.
-- **Warm and cold last alike.** If two probes have their readings and any glitches at the same times,
-  and one is warm whenever the other isn't, their warm minutes add up to the measured minutes of one.
+- **Warm and cold last alike.** A reading is charged for the same minutes whether it's warm or cold.
 - **Rates follow the table.** A rate is a row's own, or the straight line between two rows rounded up,
   or past either end the nearest row's. A warmer temperature never has a lower one.
-- **Doubt never passes.** A load never passes if, during the trip, a probe was silent for longer than
-  the allowed gap, has any unknown minute, or read warmer than its table goes. Time with only glitches
-  counts as silent. If its logger wasn't read and decoded, it's held for review.
 - **Harm is rejected.** A decoded load is rejected exactly when a probe read freezing during the trip,
-  or lost more than is allowed. It passes if every probe has readings from the trip and none of these
-  things happened.
-- **The stretch is the costliest.** The report's line for it comes from the probe that lost the most,
-  or the first of those that tie. Its cost and highest temperature are those of its own minutes, which
-  are all measured. No other such stretch ran further ahead of that probe's average, whichever minutes
-  it starts and ends on.
+  or lost more than is allowed.
+- **Doubt never passes.** A load never passes if a probe has an unknown minute, was silent for longer
+  than the allowed gap, or read warmer than its table goes. Only what's within the trip counts, and
+  time with only glitches is silent. If its logger wasn't read and decoded, it's held for review.
+- **Any other load passes,** if each of its probes has a reading from the trip.
+- **The stretch is the costliest.** It's from the probe that lost the most, or the first of those that
+  tie. Its cost and highest temperature are those of its own minutes, which are all measured. No other
+  run of that probe's measured minutes lost more beyond its average rate. That average is rounded up to
+  a thousandth, which can change the choice, most of all if a table's rates are tiny.
 - **Every warm minute is in exactly one spell,** so a probe's spells add up to its Warm time. Each is a
-  whole run of warm minutes, with their extra and their highest temperature. It's marked as in doubt
+  whole run of warm minutes, with their extra and their highest temperature. It's marked "at least"
   exactly when it's next to an unknown minute or was warmer than the table goes.
 - **The extra is what staying in range would have saved.** A probe's extra is exactly its loss, less
   what it would have lost had each warm minute been at `range_high`. No spell's extra is negative.
-- **The costliest spells are chosen.** For any N, that many of a probe's spells are chosen, or all if
-  there are fewer, in time order. None of the rest has more extra, or as much and an earlier start.
-  Each spell is either chosen or among the rest.
+- **The costliest spells are chosen.** Asked for N of a probe's spells, it chooses the N with the most
+  extra, or all if there are fewer, and puts them in time order. Of those that tie, it takes the
+  earlier. Every other spell is among the rest, once.
 - **Hidden warm spells.** A decoded load counts as hiding one exactly when the old verdict accepted
   it, and a probe has spells that reach the threshold, put it over the limit or go past the table. Of
   those probes, the one with the most extra is picked, or the first of those that tie.
 - **Neither `--spells` nor the threshold changes a verdict.** A decoded load's verdict comes from its
   dump, trip and product alone, and is the same for any threshold.
-- **The exit code.** Once the options are accepted, it's 0 exactly when at least one load was judged,
-  every load passed and every part of the report was written. (`--help` exits with 0 too.) Each load
-  that was read from the list is judged once, on its own logger, trip and product, and an unreadable
-  logger skips no other load. Judging a decoded dump can't overflow or panic. If it's refused memory,
-  the load is held for review.
+- **Every load is judged once.** Each load that was read from the list is judged on its own logger,
+  trip and product, and an unreadable logger skips no other load. Working out a decoded load's verdict
+  can't overflow or panic. If that's refused memory, the load is held for review.
+- **The exit code** is 0 exactly when at least one load was judged, every load passed and the whole
+  report was written. (`--help` exits with 0 too.)
 - **A dump's size is limited.** Each logger's file is read with a limit of 10,000,000 bytes, and the C
   module is never given more. Whatever is read within that limit is passed to it.
-
-The proofs start from what the CSV readers and the C module return, and stop at the verdicts and
-figures. How those are written out is only tested.
 
 ## What's checked at run time
 - The readings that the C module returns are in range and in time order, and there's at least one
@@ -154,7 +153,8 @@ figures. How those are written out is only tested.
 - The C module, also under sanitizers, and the old verdict.
 - That a file at the limit is decoded, and that refusing a larger one takes no more memory than
   reading one at the limit.
-- That the run goes on after a dump has crashed the C module or been refused memory.
+- That the run goes on after a dump has crashed the C module or been refused memory, and that writing
+  the report and its summary can't crash it.
 - Reading the CSV files and `--spells`, working out a missing threshold, rounding a trip to whole
   minutes, and finding and opening each logger's file.
 - The report's text, with its reasons, longest silences, notices of glitches and lines for spells, and
