@@ -53,3 +53,61 @@ minutes.
 6. **Two slips in a CSV file go unnoticed.** A ditto mark (`"`) in a notes column on two rows running is
    valid CSV for one long cell, so the second load is never judged, and the run can exit with 0. A
    misspelled `hidden_spell_hours` column is ignored, so the default threshold is used.
+
+## 2027-01-09, a second look at the same code (dae9b1f)
+There are two more bugs, both with large dumps, and neither passes a load. The three above are still
+open, since no code has changed.
+
+### What I tried
+- Whether a load's verdict depends on those before it: 100 loads on 11 dumps of mixed sizes, compared
+  with each dump alone, with no memory limit and with limits on each of the two processes. Also the
+  longest report, with as little as 24 MB.
+- Many loads on one dump, 20,000 products, 16,000 unused columns, and the largest rate, limit, gap and
+  trip all at once.
+- Loggers with odd names, and ones that are pipes, sockets, folders or loops of links. Loggers' folders
+  with odd names, and with the CSV files inside them.
+- Other ways to write times, numbers and options. The sample's CSV files cut short at each byte, two
+  lists joined, other encodings, and the report fed back in.
+- Starting it through a link, with no environment, with closed streams and without main.foreign.
+  Signals in the middle of a run, and a pause of 40 s.
+
+### Bugs, worst first
+1. **If the C module's memory is limited, one load's dump can cost the next load its verdict.** That
+   breaks rule 8 in NOTES.md. Each of these sound dumps is a year of four probes, or 6.3 MB. From the
+   project's top, after `stet build`:
+
+       cd tmp && cp -R ../sample/. . && python3 -c '
+       from make_loggers import *
+       for name, t in ("good", 10), ("icy", -30):
+           Path("loggers", name).write_bytes(dump(4, ((DEPARTED + m, [t] * 4) for m in range(525600))))'
+       (head -1 loads.csv; sed -n 's/steady.tlog/good/p; s/warm-spell.tlog/icy/p' loads.csv) > two.csv
+       STET_FOREIGN_MB=200 ./main two.csv --products products.csv --aging aging.csv --loggers loggers
+
+   S-102 froze, so it should be rejected. Under the same limit it is, if it's listed alone, first, or
+   after a small dump. But here it's held for REVIEW, as "icy: decoding it crashed". With the rows
+   swapped, the good load is held instead. Each of those happened 10 times in 10. This pair fits in
+   210 MB, but longer lists fail with more. With 400 MB, 7 of the 100 mixed loads were unreadable,
+   though each was read when alone. I didn't see it with 512 MB, with no limit, or with `STET_MEMORY`.
+2. **Loads that share a long dump take minutes, where seconds would do.** Take a truck whose logger holds
+   a year of four probes, read every minute. List 120 trips of 48 hours, three days apart, with 10 loads
+   on each, all naming that dump. The run takes 209 s. With the dump cut into one file for each trip,
+   the very same report takes 1.3 s. Such input is allowed: NOTES.md provides for readings from outside
+   the trip, and README.md gives the time for a dump of this size.
+
+### For the owner to decide
+These look deliberate, but could hurt. Each was run with the sample's strawberries, read every 10
+minutes for 48 hours.
+1. **A table that starts far above the product's range is taken, and can pass a spoiled load.** With
+   Fahrenheit typed under `celsius` (rates of 1, 3.2 and 20 at 32, 50 and 86), a whole trip at 25.0 C
+   uses 48h00m and passes, with exit code 0. The old verdict rejects it. A reading that's warmer than the
+   table holds a load, but one that's colder gets no remark.
+2. **Damage from long before the trip hides what happened in it.** A load with two hours at -3.0 C is
+   rejected. If its logger wrote one minute twice, a month earlier, it's only held, and the freeze isn't
+   shown, though the checksum is right.
+3. **One stray cold reading rejects a good load outright.** That includes -127.0 C, which some probes
+   give when they're unplugged. It also includes a reading taken 59 s after an arrival at 06:00:01.
+4. **The costliest stretch can mislead.** With one probe steady at 3.9 C, and another at 0.0 C but for two
+   hours at 20.0 C, it's the whole trip, "up to 3.9 C". And an hour at 45.0 C, past the table's end, "cost
+   20h00m" with no "at least", though its spell has one.
+5. **One unfinished row stops every verdict.** A load that's still on the road, with a blank `arrived`,
+   ends the run with 2. So does a last row of `,,,,`, which spreadsheets often leave.
