@@ -36,6 +36,13 @@ pub fn Table.new(take rows: List<Row>) -> Table {
   Table { rows }
 }
 
+pub fn Table.coldest(self) -> Celsius {
+  claim any row in @rows { row.celsius == result }
+  claim every row in @rows { result <= row.celsius }
+
+  @rows[0].celsius
+}
+
 pub fn Table.warmest(self) -> Celsius { @rows[@rows.size - 1].celsius }
 
 // Past either end of the table, this is the nearest row's rate. That's too high for a colder

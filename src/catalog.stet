@@ -69,6 +69,9 @@ pub fn read_products(text: Str, tables: Tables) -> Catalog {
 }
 
 fn product_of(line: Int, row: ProductRow, tables: Tables) -> Product {
+  // A row that wouldn't make a valid Product is refused as a mistake.
+  claim never panics
+
   if row.range_low > row.range_high { fail mistake_at(line, "range_low is above range_high") }
   allowed_loss = life_of(line, "allowed_loss_hours", row.allowed_loss_hours)
   hidden_spell_threshold = if row.hidden_spell_hours is some(hours) {

@@ -56,6 +56,22 @@ test "a mistake in a product is refused" {
     == "allowed_gap_minutes: must be 0 to 4294967295, on line 2"
 }
 
+type Temperatures = List<Celsius> where 1 <= it.size <= 4
+
+test "a table is taken exactly when it has a row at or below range_high" (
+  temperatures: Temperatures,
+  range_high: Celsius,
+) {
+  rows = Set.of(temperatures).map(celsius => "berries,{celsius},1\n")
+  tables = read_tables("product,celsius,rate\n" + rows.join(""))
+  text = "{products_header}berries,{range_high},{range_high},-1,5,30"
+  if temperatures.any(celsius => celsius <= range_high) {
+    expect read_products(text, tables).size == 1
+  } else {
+    expect read_products(text, tables) fails Mistake { .. }
+  }
+}
+
 fn threshold_of(allowed_hours: Str, cell: Str) -> Life {
   text = "{products_header.trim()}, hidden_spell_hours\nberries,0,4,-1,{allowed_hours},30,{cell}"
   read_products(text, read_tables(aging_csv)).values()[0].hidden_spell_threshold

@@ -2,6 +2,8 @@
 import ./aging { Life }
 import ./units { Celsius, Minutes }
 
+// Its table starts in or below its range. Anything colder than the table takes the first row's
+// rate, so one that started higher would charge warm minutes no more than cold ones.
 pub data Product {
   name: Text,
   range_low: Celsius,   // The old verdict accepts a mean in this range.
@@ -11,7 +13,7 @@ pub data Product {
   allowed_gap: Minutes,
   hidden_spell_threshold: Life,  // Spells with this much extra are worth listing.
   aging: aging.Table,
-}
+} where aging.coldest() <= range_high
 
 pub fn Product.is_warm(self, celsius: Celsius) -> Bool { celsius > @range_high }
 

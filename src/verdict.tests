@@ -183,6 +183,11 @@ test "the model agrees for any table and gap, with the limit on either side of t
     points.push(Point { tenths, rate })
   }
 
+  // A table can't start above the range, so one that would is given a flat start.
+  if points[0].tenths > Level.top_of_range.tenths {
+    points.insert(0, Point { tenths: Level.top_of_range.tenths, rate: lowest_rate })
+  }
+
   rules = Rules { points, allowed_gap, allowed_loss: 0, threshold }
   totals = expect_as_modeled(journey, rules)
   most_lost = max(totals[0].lost, totals[1].lost)
