@@ -23,7 +23,8 @@
 10. A probe's extra is exactly what it would have saved had each warm minute been at `range_high`.
 11. Neither `--spells` nor the threshold for hidden spells changes a verdict.
 12. No minute is ever charged at a glitch's 85.0 C.
-13. A load with no glitch in its trip is reported exactly as it was before glitches were left out.
+13. Leaving glitches out changes nothing in the report of a load that has none in its trip.
+14. No load is ever judged on a table that starts above its product's range.
 
 ## Other rules
 - Between two rows of a table, the rate follows a straight line, and is rounded up to a thousandth.

@@ -39,6 +39,15 @@ list with no loads is bad input.
 A logger's file may have up to 10,000,000 bytes. A larger one is unreadable, whatever it holds, so its
 load is held for review with no old verdict, and the run goes on.
 
+## Slips that are refused
+These are bad input, so the run exits with 2 and gives no verdicts.
+
+**A table that starts above its product's range.** A table's coldest row has to be at or below the
+product's `range_high`, even if no load has that product. That catches most tables typed in Fahrenheit.
+It misses one whose coldest figure is still at or below `range_high`, such as a table from 0 F for a
+range that ends at 4 C. It also refuses a sound table that only covers warmer temperatures, so give
+that one a row at `range_high` or colder.
+
 ## How a load is judged
 Each probe is added up by itself. A minute takes the probe's latest reading of the trip at or before
 the minute's start, so uneven sampling is weighted by time, and it costs the table's rate for that
@@ -111,6 +120,8 @@ the verdicts and figures, and how those are written out is only tested.
 - **Warm and cold last alike.** A reading is charged for the same minutes whether it's warm or cold.
 - **Rates follow the table.** A rate is a row's own, or the straight line between two rows rounded up,
   or past either end the nearest row's. A warmer temperature never has a lower one.
+- **No load is judged on a table that starts above its product's range.** Every product that's read
+  has a row at or below its `range_high`. That all other tables are taken is only tested.
 - **Harm is rejected.** A decoded load is rejected exactly when a probe read freezing during the trip,
   or lost more than is allowed.
 - **Doubt never passes.** A load never passes if a probe has an unknown minute, was silent for longer

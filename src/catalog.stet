@@ -80,6 +80,13 @@ fn product_of(line: Int, row: ProductRow, tables: Tables) -> Product {
     Life.units(allowed_loss.units / 20)  // This is exact, since 20 divides an hour's 60 minutes.
   }
 
+  aging_table =
+    tables.get(row.product) else fail mistake_at(line, "{row.product} has no aging table")
+  if aging_table.coldest() > row.range_high {
+    start = "the aging table for {row.product} starts at {aging_table.coldest()} C"
+    fail mistake_at(line, "{start}, above its range_high of {row.range_high} C")
+  }
+
   Product {
     name: row.product,
     range_low: row.range_low,
@@ -88,7 +95,7 @@ fn product_of(line: Int, row: ProductRow, tables: Tables) -> Product {
     allowed_loss,
     allowed_gap: row.allowed_gap_minutes,
     hidden_spell_threshold,
-    aging: tables.get(row.product) else fail mistake_at(line, "{row.product} has no aging table"),
+    aging: aging_table,
   }
 }
 
