@@ -1,0 +1,80 @@
+data Entry { id: Text }
+Entry is csv.Csv
+
+fn ids_in(text: Str) -> List<Text> { rows_of<Entry>(text).map(((_, entry)) => entry.id) }
+
+fn mistake_in(text: Str) -> Text {
+  _ = ids_in(text) catch e { return e.message }
+  "nothing"
+}
+
+type Line = Int where 0 <= it <= 4  // The header is line 0.
+type Column = Int where 0 <= it <= 3
+type Side = alone | before | after
+data StrayQuote { line: Line, column: Column, side: Side }
+
+// A sheet of four rows has to be refused or keep all four, whatever quotes are added to its cells.
+fn expect_no_row_lost(quotes: [StrayQuote], line_end: Str) {
+  var lines: List<List<Text>> = [["a", "id", "b", "c"]]
+  for id in 1..=4 { lines.push(["x", "{id}", "y", "z"]) }
+  for quote in quotes {
+    edit cell = lines[quote.line][quote.column]
+    cell = match quote.side {
+      :alone => "\""
+      :before => "\"{cell}"
+      :after => "{cell}\""
+    }
+  }
+
+  ids = ids_in(lines.map(cells => cells.join(",")).join(line_end)) catch _ { return }
+  expect ids.size == 4
+}
+
+test "no row is lost between two stray quotes, wherever they are" {
+  first = StrayQuote { line: each(0..=4), column: each(0..=3), side: :alone }
+  second = StrayQuote { line: each(0..=4), column: each(0..=3), side: :alone }
+  expect_no_row_lost([first, second], each("\n", "\r\n", "\n\n"))
+}
+
+type RowQuotes = List<StrayQuote> where it.size <= 6
+
+test "no row is lost among any number of stray quotes in the rows" (quotes: RowQuotes) {
+  expect_no_row_lost(quotes.filter(quote => quote.line > 0), "\n")
+}
+
+table Piece | text: Str {
+  comma     | ","
+  word      | "x"
+  quote     | `""`
+  lf        | "\n"
+  crlf      | "\r\n"
+  cr        | "\r"
+}
+
+type Note = List<Piece> where it.size <= 10
+type Width = Int where 2 <= it <= 6
+
+test "a cell is refused exactly when it has a line break and a whole row's commas" (
+  note: Note,
+  width: Width,
+  is_in_header: Bool,
+) {
+  cell = "\"{note.map(piece => piece.text).join("")}\""
+  blanks = ",".repeat(width - 1)
+
+  // The row with the note begins on line 3 or 6, after blank lines or a cell of two lines.
+  (in_header, in_row, line) = if is_in_header { (cell[..], "", 3) } else { ("", cell[..], 6) }
+  text = "\n\nid{blanks}{in_header}\n1{blanks}\"a\nb\"\n2{blanks}{in_row}\n3{blanks}\n"
+
+  has_line_break = note.any(piece => piece is :lf | :crlf | :cr)
+  if has_line_break and note.count(piece => piece == :comma) >= width - 1 {
+    expect mistake_in(text).ends_with("(is there a stray quote?), on line {line}")
+  } else {
+    expect ids_in(text) == ["1", "2", "3"]
+  }
+}
+
+test "a stray quote is suggested, whatever else it does to its row" {
+  text = each("id,a,b\n1,\",y\n2,x,\"\n", "\n\",a,id\n\",x,1\n", "id,a,b\n\",x,y\n1,x,y\n2,\",y\n")
+  expect mistake_in(text).ends_with("(is there a stray quote?), on line 2")
+}
