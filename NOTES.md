@@ -25,6 +25,7 @@
 12. No minute is ever charged at a glitch's 85.0 C.
 13. Leaving glitches out changes nothing in the report of a load that has none in its trip.
 14. No load is ever judged on a table that starts above its product's range.
+15. No row of a CSV file is ever lost inside another row's cell.
 
 ## Other rules
 - Between two rows of a table, the rate follows a straight line, and is rounded up to a thousandth.
@@ -78,3 +79,5 @@
   other mistake in the three files, and before a missing loggers' folder.
 - CSV columns may come in any order. Other columns are ignored, and so are spaces around a name or a
   value, unless they're outside its quotes.
+- A cell that could hide a row is looked for in the header too, and is reported before the other
+  mistakes in its file. A lone CR counts as a line break, and unused columns count toward a whole row.

@@ -13,6 +13,8 @@ pub type Name = Text where not it.is_empty(), "can't be blank"
 // any others are ignored. Only those that are `optional` may be missing.
 pub fn rows_of<T: csv.Csv + Owned>(text: Str, optional: [Str] = []) -> List<(Int, T)>
     fails Mistake {
+  check_for_stray_quotes(text)
+
   var rows = List<(Int, T)>()
   {
     var reader = csv.named_reader(text, ',')
@@ -34,4 +36,26 @@ pub fn rows_of<T: csv.Csv + Owned>(text: Str, optional: [Str] = []) -> List<(Int
   }
 
   rows
+}
+
+// All that's between two stray quotes is valid CSV for one cell, even if it was meant as rows.
+fn check_for_stray_quotes(text: Str) fails Mistake {
+  var reader = csv.reader(text, ','), column_count = 0
+  loop {
+    // `rows_of` reports invalid CSV when it gets there, after any earlier mistake.
+    has_row = reader.next() catch _ { false }
+    if not has_row { return }
+
+    if column_count == 0 { column_count = reader.row.size }
+    if reader.row.any(cell => could_hide_row(cell, column_count)) {
+      fail mistake_at(
+        reader.line,
+        "a cell has a line break and enough commas to be a whole row (is there a stray quote?)",
+      )
+    }
+  }
+}
+
+fn could_hide_row(cell: Str, column_count: Int) -> Bool {
+  (cell.has('\n') or cell.has('\r')) and cell.count(",") + 1 >= column_count
 }
