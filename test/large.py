@@ -1,7 +1,7 @@
 #!/usr/bin/env python3
 """Runs the built program, $PROGRAM, on a long trip, a wide logger, a large fleet, dumps on both
-sides of the limit on their size, the most warm spells, the most glitches, and a dump that doesn't fit
-in memory."""
+sides of the limit on their size, the most warm spells, the most glitches, and dumps that only just
+fit in memory, or don't."""
 import os
 import re
 import struct
@@ -157,4 +157,13 @@ check(
     [f"{UNREADABLE}: full.tlog: decoding it crashed", *ONLY_THE_FIRST_IS_HELD],
     "the library's process ended",
     STET_FOREIGN_MB="64",
+)
+
+# Each of these fits in the C module's process, so the second is judged, whatever the first left there.
+write_dump("good", 4, 365 * 1440, ())
+write_dump("icy", 4, 365 * 1440, range(365 * 1440), warm_probes=4, warm_tenths=-30)
+check(
+    [("1970-01-02", "good"), ("1970-01-02", "icy")],
+    ["L0 (berries): PASS", "L1 (berries): REJECT"],
+    STET_FOREIGN_MB="200",
 )
