@@ -26,6 +26,7 @@
 13. Leaving glitches out changes nothing in the report of a load that has none in its trip.
 14. No load is ever judged on a table that starts above its product's range.
 15. No row of a CSV file is ever lost inside another row's cell.
+16. A load's verdict doesn't depend on which loads are listed before it.
 
 ## Other rules
 - Between two rows of a table, the rate follows a straight line, and is rounded up to a thousandth.

@@ -3,7 +3,7 @@
 Judges refrigerated loads by the shelf life that they lost in transit, compares that with the
 fleet's old verdict on the mean temperature, and shows which loads hid a warm spell behind a good
 average. The older C module in legacy/ still decodes the loggers and gives the old verdict. It runs
-in a sandbox.
+in a sandbox, with a new process for each dump.
 
 ## Running it
 The build needs a C compiler. Keep the folder main.foreign beside the program.
@@ -173,6 +173,9 @@ the verdicts and figures, and how those are written out is only tested.
   reading one at the limit.
 - That the run goes on after a dump has crashed the C module or been refused memory, and that writing
   the report and its summary can't crash it.
+- That a load's verdict is the same wherever it's listed, even when memory is limited. But the list of
+  loads and the summary are kept in the program's own memory, so under `STET_MEMORY` a longer list
+  leaves a little less room for each dump.
 - Reading the CSV files and `--spells`, working out a missing threshold, rounding a trip to whole
   minutes, and finding and opening each logger's file.
 - That stray quotes lose no row of a CSV file, on every pair of cells in a small one and on drawn ones.
@@ -180,8 +183,9 @@ the verdicts and figures, and how those are written out is only tested.
   the rounding and "at least" of their sums. The summary's counts, its list and that list's order, and
   the exit codes 2 and 3.
 - Size. A year of four probes that read every minute takes about 0.3 s and 90 MB. Memory grows with
-  the largest dump, by 35 to 140 bytes a reading, and with the CSV files: 100,000 loads take 45 MB.
-  A dump at the limit takes about 0.4 s. Measured by hand, a run of 440 of those leveled off at 260 MB,
-  and another 650 MB in the C module's process. If every other reading is a spell, such a dump takes
+  the largest dump, by 35 to 140 bytes a reading, and with the CSV files: 100,000 loads take 50 MB.
+  Starting the C module takes about 0.5 ms for each load, so those take about 50 s. A dump at the limit
+  takes about 0.4 s. Measured by hand, a run of 440 of those leveled off at 260 MB, and each takes
+  another 240 MB in the C module's process. If every other reading is a spell, such a dump takes
   about 0.7 s, and 90 of them took 290 MB. The longest report on one load, with `--spells 1000`, is
   about 22 MB.

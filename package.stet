@@ -4,4 +4,5 @@ stet 55 sha384:26ddffcae810c9e652173bd82c143449b901fbec22662ef3d37be99e9c436ea6b
 limits src/main.stet
   may read args
 
-foreign src/logger sandboxed
+// Each dump gets a new process, so that nothing that one leaves behind can affect the next.
+foreign src/logger sandboxed per call
