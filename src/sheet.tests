@@ -26,8 +26,8 @@ fn expect_no_row_lost(quotes: [StrayQuote], line_end: Str) {
     }
   }
 
-  ids = ids_in(lines.map(cells => cells.join(",")).join(line_end)) catch _ { return }
-  expect ids.size == 4
+  text = lines.map(cells => cells.join(",")).join(line_end)
+  expect mistake_in(text) != "nothing" or ids_in(text).size == 4
 }
 
 test "no row is lost between two stray quotes, wherever they are" {
