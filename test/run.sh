@@ -30,3 +30,13 @@ expect_text err 'no such file or folder'
 
 expect_exit 0 "$PROGRAM" --help
 expect_text out usage
+
+# The loads name their dumps by absolute paths, which reach the loggers' folder through a link.
+mkdir copy
+cp -R loggers products.csv aging.csv copy
+ln -s copy linked
+sed "s|,\([a-z-]*\.tlog\)|,$PWD/linked/loggers/\1|" loads.csv > copy/loads.csv
+cd linked
+expect_exit 1 "$PROGRAM" loads.csv --products products.csv --aging aging.csv --loggers loggers
+expect_text out 'S-101 (strawberries): PASS'
+expect_text out 'L-201 (lettuce): REJECT'
