@@ -70,8 +70,10 @@
 - The list names the probe with the most extra of those that qualify, or the first of those that tie.
   Loads that tie keep the order of LOADS.
 - The dumps' format is the one in legacy/tlog.h. Another decoder would replace that folder and its glue.
-- A logger's path may be relative to the loggers' folder, or absolute. If it has `..` as a part, or
-  leads out of that folder, even by a link, that logger is unreadable.
+- A logger's path may be relative to the loggers' folder, or absolute. An absolute one may reach the
+  folder, or anything in it, by any links, and so may `--loggers`. If it has `..` as a part, or leads
+  out of that folder, even by a link, that logger is unreadable, and standard error may say that a read
+  was denied.
 - A dump with any damage is unreadable as a whole, and has no old verdict. So is one that crashes the
   C module or doesn't fit in memory, and then the details go to standard error.
 - A mistake in a CSV file stops the run before any verdict. That includes a load or a product that's

@@ -30,7 +30,7 @@ list with no loads is bad input.
 
 | Input | What it has |
 |-|-|
-| LOADS | `load`, `product`, `departed` and `arrived` (as in 2027-01-04T06:00:00Z, or with an offset), and `logger`, the name of a dump in the loggers' folder |
+| LOADS | `load`, `product`, `departed` and `arrived` (as in 2027-01-04T06:00:00Z, or with an offset), and `logger`, the name or absolute path of a dump in the loggers' folder |
 | `--products` | `product`, the old range for the mean (`range_low`, `range_high`), `freezes_at`, `allowed_loss_hours`, `allowed_gap_minutes` and, if you like, `hidden_spell_hours` |
 | `--aging` | `product`, `celsius` and `rate`, the hours of shelf life lost in one hour at that temperature |
 | `--loggers` | The dumps, in the format that [legacy/tlog.h](legacy/tlog.h) describes |

@@ -70,6 +70,26 @@ fn describe_stop(stop: tasks.StopReport) -> Text {
   if stop.reason == :memory { "there isn't enough memory for it" } else { "decoding it crashed" }
 }
 
+// Returns the path of a load's dump, which can't lead out of the loggers' folder.
+fn find_dump(loggers: Path, logger: Str) -> Path {
+  // It's a path in that folder, for the logger's own name or for where that name really leads.
+  claim if succeeds { Path.resolve_inside returned result }
+  claim before Path.resolve_inside(folder, name) {
+    folder == loggers and (name == logger or io.real_path returned name)
+  }
+
+  claim before io.real_path(path) { path == system.any_path(logger) }
+  claim never uses files except [Path.resolve_inside, io.is_within, io.real_path]
+
+  loggers.resolve_inside(logger) catch :absolute_outside {
+    // This path doesn't begin as the folder's does, but links may still take it there.
+    path = system.any_path(logger)
+    is_inside = io.is_within(path, loggers) catch _ { false }
+    if not is_inside { fail system.OutsideError.absolute_outside }
+    loggers.resolve_inside(io.real_path(path))
+  }
+}
+
 // A logger that's missing, too large or damaged doesn't end the run either.
 fn read_and_assess(load: Load, loggers: Path) -> Outcome {
   // A load is assessed only if its logger was read and decoded, and is otherwise held for review.
@@ -79,13 +99,13 @@ fn read_and_assess(load: Load, loggers: Path) -> Outcome {
   claim if Logger.decode returned _ { result is :assessed(_) }
 
   // However large a file is, no more than 10,000,000 bytes of it are asked for or decoded.
-  claim never uses files except [Path.resolve_inside, io.read]
+  claim never uses files except [find_dump, io.read]
   claim before io.read(_, max_bytes) { max_bytes == 10_000_000 }
   claim before Logger.decode(bytes, _, _) { bytes.size <= 10_000_000 }
 
   // It's judged on its own logger, trip and product.
   claim before io.read(path, _) {
-    any Path.resolve_inside(folder, name) returned found {
+    any find_dump(folder, name) returned found {
       folder == loggers and name == load.logger and found == path
     }
   }
@@ -102,8 +122,11 @@ fn read_and_assess(load: Load, loggers: Path) -> Outcome {
   }
 
   if load.logger.is_empty() { return :unreadable("none is listed") }
-  path = loggers.resolve_inside(load.logger) catch _ {
-    return :unreadable("{load.logger}: it isn't a name inside the loggers' folder")
+  path = find_dump(loggers, load.logger) catch e {
+    return :unreadable(match e {
+      system.OutsideError(_) => "{load.logger}: it isn't a name inside the loggers' folder"
+      io.Error(problem) => problem.unquoted()
+    })
   }
 
   bytes = io.read(path, max_bytes: max_dump_bytes) catch e {
