@@ -1423,3 +1423,39 @@ test "a note may have several lines, or many commas" with scenarios {
       """,
   )
 }
+
+test "unused columns may have the same name, in all three files" with scenarios {
+  setup = Setup {
+    products: "{products_header.trim()}, , \nstrawberries,0.0,4.0,-0.8,96.000,30,a,b\n",
+    aging: "product,celsius,rate,source, source\nstrawberries,0,1,a,b\nstrawberries,5,1.8,a,b\n",
+    more_columns: each(",note,note", ", , "),
+  }
+
+  setup.expect_report([steady_hour("good", 10, ",a,b")], 0, """
+    good (strawberries): PASS
+      Trip: 2025-10-20 04:00 to 2025-10-20 05:00 UTC, 1h00m
+      Old verdict: accept, on a mean of 1.0 C
+      Shelf life used: 1h10m at probe 1, of 96h00m allowed
+      Costliest stretch: 2025-10-20 04:00 to 2025-10-20 05:00 UTC, up to 1.0 C, cost 1h10m in 1h00m
+      Probe   Used  Measured  Unknown   Warm  Frozen  Coldest  Warmest
+          1  1h10m     1h00m    0h00m  0h00m   0h00m    1.0 C    1.0 C
+
+    Verdicts compared:
+      Old verdict  PASS  REVIEW  REJECT
+      accept          1       0       0
+      reject          0       0       0
+      unreadable      0       0       0
+
+    Loads that hid a warm spell behind a good average: 0
+
+    """)
+}
+
+test "a used column that's there twice is refused, even an optional one" with scenarios {
+  header = "{threshold_header.trim()}, hidden_spell_hours"
+  setup = Setup { products: "{header}\nstrawberries,0.0,4.0,-0.8,96.000,30,1,2\n" }
+  setup.expect_refusal(
+    [steady_hour("good", 10)],
+    "products.csv: two columns have the same name, on line 1",
+  )
+}
