@@ -78,3 +78,53 @@ test "a stray quote is suggested, whatever else it does to its row" {
   text = each("id,a,b\n1,\",y\n2,x,\"\n", "\n\",a,id\n\",x,1\n", "id,a,b\n\",x,y\n1,x,y\n2,\",y\n")
   expect mistake_in(text).ends_with("(is there a stray quote?), on line 2")
 }
+
+data Item { id: Text, size: Int? }
+Item is csv.Csv
+
+table Heading | text: Str          | name: Str {
+  id          | "id"               | "id"
+  padded_id   | "\" id\r\n\""      | "id"
+  size        | "size"             | "size"
+  padded_size | "\tsize "          | "size"
+  capitals    | "ID"               | "ID"
+  note        | "note"             | "note"
+  padded_note | " note"            | "note"
+  long_note   | "\"my\n\"\"note\"" | "my\n\"note"
+  empty       | ""                 | ""
+  quoted      | `""`               | ""
+  space       | " "                | ""
+}
+
+// With only one column, any line break in a cell could hide a row.
+type Header = List<Heading> where 2 <= it.size <= 7
+type LineCount = Int where 0 <= it <= 2
+
+test "only the used columns' names matter, and each row keeps its line" (
+  header: Header,
+  blank_lines: LineCount,
+  has_mark: Bool,
+  is_crlf: Bool,
+) {
+  line_end = if is_crlf { "\r\n" } else { "\n" }
+  top = (if has_mark { "\u{feff}" } else { "" })
+    + line_end.repeat(blank_lines)
+    + header.map(heading => heading.text).join(",")
+    + line_end
+
+  // Each cell is the number of its column.
+  text = top + List.filled_by(header.size, column => "{column}").join(",") + line_end
+  names = header.map(heading => heading.name)
+  if names.count(name => name == "id") > 1 or names.count(name => name == "size") > 1 {
+    expect rows_of<Item>(text, optional: ["size"]) fails Mistake {
+      message: "two columns have the same name, on line {blank_lines + 1}",
+    }
+  } else if names.find("id") is some(column) {
+    expect rows_of<Item>(text, optional: ["size"])
+      == [(top.count("\n") + 1, Item { id: "{column}", size: names.find("size") })]
+  } else {
+    expect rows_of<Item>(text, optional: ["size"]) fails Mistake {
+      message: "there's no column named id",
+    }
+  }
+}
