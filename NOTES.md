@@ -80,7 +80,8 @@
   listed twice, an unknown product, a product with no table, a table with no product and a row of
   nothing but commas or spaces. Empty lines are skipped. A list with no loads is reported after any
   other mistake in the three files, and before a missing loggers' folder.
-- CSV columns may come in any order. Other columns are ignored, and so are spaces around a name or a
-  value, unless they're outside its quotes.
+- CSV columns may come in any order. Other columns are ignored whatever their names, but a used one
+  that's there twice is refused. Spaces around a name or a value are ignored too, unless they're
+  outside its quotes.
 - A cell that could hide a row is looked for in the header too, and is reported before the other
   mistakes in its file. A lone CR counts as a line break, and unused columns count toward a whole row.

@@ -17,9 +17,10 @@ pub fn rows_of<T: csv.Csv + Owned>(text: Str, optional: [Str] = []) -> List<(Int
 
   var rows = List<(Int, T)>()
   {
-    var reader = csv.named_reader(text, ',')
-    reader.rename_columns(name => name.trim())
-    for column in csv.column_names<T>() {
+    columns = csv.column_names<T>()
+    renamed = with_plain_header(text, columns)
+    var reader = csv.named_reader(renamed, ',')
+    for column in columns {
       if not reader.names.has(column) and not optional.has(column) {
         fail Mistake { message: "there's no column named {column}" }
       }
@@ -36,6 +37,24 @@ pub fn rows_of<T: csv.Csv + Owned>(text: Str, optional: [Str] = []) -> List<(Int
   }
 
   rows
+}
+
+// The CSV reader refuses any name that's repeated, so this replaces each unused column's name with
+// its position. It trims the other names, and leaves every row on the line where it was.
+fn with_plain_header(text: Str, used: [Text]) -> Text {
+  var reader = csv.reader(text, ',')
+  if not reader.next() { return text }
+
+  names = List.filled_by(reader.row.size, position => {
+    name = reader.row[position].trim()
+    if used.has(name) { Text(name) } else { "{position}" }
+  })
+
+  lines_before = reader.line - 1
+  header_lines = 1 + reader.row.sum(name => name.count("\n"))
+  var body = text
+  for _ in 0..lines_before + header_lines { body = body.cut('\n').1 else "" }
+  "\n".repeat(lines_before) + names.join(",") + "\n".repeat(header_lines) + body
 }
 
 // All that's between two stray quotes is valid CSV for one cell, even if it was meant as rows.
