@@ -33,6 +33,8 @@
   Past either end it's the nearest row's rate, so frozen minutes still age.
 - A table is refused if it repeats a temperature, or if its rate falls as it gets warmer. For produce
   that's hurt by chilling, set `freezes_at` to where that harm begins.
+- A table that starts above its product's range is reported on that product's line, after any other
+  mistake in the products or the tables.
 - Temperatures have at most one decimal place. Rates have three, and run from 0 to 1,000,000.
 - There's one aging table for each product, and the aging is added up for each probe. The probe that
   lost the most speaks for the load.

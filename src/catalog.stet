@@ -51,20 +51,31 @@ fn describe(problem: aging.BadTable) -> Text {
   }
 }
 
+data StartsTooWarm { mistake: Mistake }
+
 pub fn read_products(text: Str, tables: Tables) -> Catalog {
-  var catalog = Catalog()
+  var catalog = Catalog(), names = Set<Text>(), too_warm = List<Mistake>()
   for (line, row) in rows_of<ProductRow>(text, optional: ["hidden_spell_hours"]) {
-    if catalog.has(row.product) { fail mistake_at(line, "{row.product} is listed twice") }
-    catalog[row.product] = Frozen.of(product_of(line, row, tables))
+    if names.has(row.product) { fail mistake_at(line, "{row.product} is listed twice") }
+    names.add(row.product)
+
+    product = product_of(line, row, tables) catch StartsTooWarm(e) {
+      too_warm.push(e.mistake)
+      continue
+    }
+
+    catalog[row.product] = Frozen.of(product)
   }
 
   // A misspelled name would otherwise drop a row from a table, and nobody would notice.
   for name, _ in tables {
-    if not catalog.has(name) {
+    if not names.has(name) {
       fail Mistake { message: "{name} has an aging table, but isn't listed" }
     }
   }
 
+  // This comes last, since a misspelled name in a table's coldest row can be the cause.
+  if too_warm.first() is some(mistake) { fail mistake }
   catalog
 }
 
@@ -84,7 +95,9 @@ fn product_of(line: Int, row: ProductRow, tables: Tables) -> Product {
     tables.get(row.product) else fail mistake_at(line, "{row.product} has no aging table")
   if aging_table.coldest() > row.range_high {
     start = "the aging table for {row.product} starts at {aging_table.coldest()} C"
-    fail mistake_at(line, "{start}, above its range_high of {row.range_high} C")
+    fail StartsTooWarm {
+      mistake: mistake_at(line, "{start}, above its range_high of {row.range_high} C"),
+    }
   }
 
   Product {

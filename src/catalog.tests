@@ -72,6 +72,13 @@ test "a table is taken exactly when it has a row at or below range_high" (
   }
 }
 
+test "a misspelled coldest row is reported as that, and not as a table that starts too warm" {
+  tables = read_tables(aging_csv.replace("berries,0,", "beries,0,"))
+  expect read_products(products_header + berries_row, tables) fails Mistake {
+    message: "beries has an aging table, but isn't listed",
+  }
+}
+
 fn threshold_of(allowed_hours: Str, cell: Str) -> Life {
   text = "{products_header.trim()}, hidden_spell_hours\nberries,0,4,-1,{allowed_hours},30,{cell}"
   read_products(text, read_tables(aging_csv)).values()[0].hidden_spell_threshold
