@@ -1,16 +1,13 @@
 # Notes
 
 ## Open questions for the owner
-- Should a glitch break a silence? The ticket carries the last real reading through a glitch, with no
-  limit, so a probe that gave only its error code for a whole day could pass. That clashes with rule 3,
-  which is kept: if real readings are further apart than the allowed gap, all the time between them is
-  unknown, whatever glitches it has. So a probe that reads every 20 minutes, with an allowed gap of 30,
-  is still held for review after a single glitch.
+None.
 
 ## Rules that must always hold
 1. A cold spell never gives back shelf life already lost.
 2. Every minute of a trip counts as either measured or unknown for each probe.
-3. A load with a silence longer than the allowed gap is never passed automatically.
+3. A load with a silence longer than the allowed gap is never passed automatically. A glitch doesn't
+   break a silence.
 4. A load that froze, or lost more than is allowed at any one probe, is rejected, however good its
    average is.
 5. A load whose logger can't be read is never passed, and doesn't hold up the other loads.
@@ -75,7 +72,8 @@
 - A logger's path may be relative to the loggers' folder, or absolute. An absolute one may reach the
   folder, or anything in it, by any links, and so may `--loggers`. If it has `..` as a part, or leads
   out of that folder, even by a link, that logger is unreadable, and standard error may say that a read
-  was denied.
+  was denied. An absolute path that doesn't begin as the folder's does is judged only by where it ends,
+  so that one may leave the folder by a link and come back by another.
 - A dump with any damage is unreadable as a whole, and has no old verdict. So is one that crashes the
   C module or doesn't fit in memory, and then the details go to standard error.
 - A mistake in a CSV file stops the run before any verdict. That includes a load or a product that's

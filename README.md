@@ -167,7 +167,7 @@ the verdicts and figures, and how those are written out is only tested.
 ## What's only tested
 - Which of two equally costly stretches is shown. That's compared with a plain minute-by-minute model,
   as are the totals and verdicts, on generated dumps, tables, gaps and limits.
-- That a load with no glitch in its trip is reported as it was before glitches were left out.
+- That leaving glitches out changes nothing in the report of a load that has none in its trip.
 - The C module, also under sanitizers, and the old verdict.
 - That a file at the limit is decoded, and that refusing a larger one takes no more memory than
   reading one at the limit.
@@ -177,7 +177,7 @@ the verdicts and figures, and how those are written out is only tested.
   loads and the summary are kept in the program's own memory, so under `STET_MEMORY` a longer list
   leaves a little less room for each dump.
 - Reading the CSV files and `--spells`, working out a missing threshold, rounding a trip to whole
-  minutes, and finding and opening each logger's file.
+  minutes, and finding and opening each logger's file, with or without links in its path.
 - That stray quotes lose no row of a CSV file, on every pair of cells in a small one and on drawn ones.
 - The report's text, with its reasons, longest silences, notices of glitches and lines for spells, and
   the rounding and "at least" of their sums. The summary's counts, its list and that list's order, and

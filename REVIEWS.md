@@ -1,4 +1,15 @@
 # Reviews
+The findings are as their reviewers wrote them. This is what has come of them since, and any that isn't
+listed here is still open.
+
+| Review | Finding | Now |
+|-|-|-|
+| First | Bug 1, a logger's absolute path through a link | Mended |
+| First | Bug 2, two unused columns with the same name | Mended |
+| First | For the owner 1, a glitch can hold a good load | Settled: a glitch doesn't break a silence |
+| First | For the owner 6, two slips in a CSV file | The ditto marks are mended, and are now refused. A misspelled `hidden_spell_hours` is still ignored |
+| Second | Bug 1, one load's dump costs the next its verdict | Mended |
+| Second | For the owner 1, a table that starts above the range | Mended: it's refused |
 
 ## 2027-01-09, after glitches were left out (51c2b1a)
 I found no wrong loss or verdict for a load whose logger was read. There are three small bugs, and
