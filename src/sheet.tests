@@ -36,6 +36,27 @@ test "no row is lost between two stray quotes, wherever they are" {
   expect_no_row_lost([first, second], each("\n", "\r\n", "\n\n"))
 }
 
+test "no row is lost among ditto marks, in any of the cells of two rows running" {
+  var quotes = List<StrayQuote>()
+  for line in 1..=2 {
+    for column in 0..=3 {
+      if each(false, true) { quotes.push(StrayQuote { line, column, side: :alone }) }
+    }
+  }
+
+  expect_no_row_lost(quotes, each("\n", "\r\n"))
+}
+
+test "ditto marks in three columns are refused, though no one cell has a row's commas" {
+  text = each("id,a,b,c\n1,\",\",\"\n2,\",\",\"\n", "a,id,b,c\n\",\",\",z\nx,\",y,z\n")
+  expect mistake_in(text).ends_with("(is there a stray quote?), on line 2")
+}
+
+test "a note's commas aren't added to those of the other notes in its row" {
+  other = each(`"c, d"`, `","`, "\"c,\nd\"")
+  expect ids_in("id,a,b\n1,\"a,\nb\",{other}\n") == ["1"]
+}
+
 type RowQuotes = List<StrayQuote> where it.size <= 6
 
 test "no row is lost among any number of stray quotes in the rows" (quotes: RowQuotes) {
