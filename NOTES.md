@@ -1,7 +1,10 @@
 # Notes
 
 ## Open questions for the owner
-None.
+- Should a cell ever be refused that doesn't have a whole row's commas by itself? The ticket says no, but
+  then ditto marks in three columns, on two rows running, still hide a load, against rule 15. So a row's
+  cells that both begin and end with a comma or a line break are counted together too. Rule 15 still has
+  the limits that README.md gives, since those files look just like sound ones.
 
 ## Rules that must always hold
 1. A cold spell never gives back shelf life already lost.

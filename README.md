@@ -51,9 +51,12 @@ that one a row at `range_high` or colder.
 **A cell that could hide a row.** All that's between two stray quotes, such as ditto marks on two rows
 running, is valid CSV for one cell. So in any of the three files, a cell is refused if it has both a
 line break and enough commas to be a whole row, such as five or more in a file of six columns. The
-message gives the line where its row begins. That can miss a swallowed row that was short of cells,
-or quotes in the header that change how many columns the file seems to have. It also refuses a real
-note of several lines with that many commas, so put such a note on one line.
+message gives the line where its row begins. Ditto marks in several columns share those commas out, so
+a row's cells that both begin and end with a comma or a line break are also counted as one.
+
+That can miss a swallowed row that was short of cells, quotes in the header that change how many columns
+the file seems to have, or four or more quotes that touch text and so read as two sound notes. It also
+refuses a real note of several lines with that many commas, so put such a note on one line.
 
 ## How a load is judged
 Each probe is added up by itself. A minute takes the probe's latest reading of the trip at or before
@@ -178,7 +181,8 @@ the verdicts and figures, and how those are written out is only tested.
   leaves a little less room for each dump.
 - Reading the CSV files and `--spells`, working out a missing threshold, rounding a trip to whole
   minutes, and finding and opening each logger's file, with or without links in its path.
-- That stray quotes lose no row of a CSV file, on every pair of cells in a small one and on drawn ones.
+- That stray quotes lose no row of a CSV file, within the limits given above. That's tried on a small
+  file, with every pair of ditto marks, every set of them in two rows, and drawn quotes.
 - The report's text, with its reasons, longest silences, notices of glitches and lines for spells, and
   the rounding and "at least" of their sums. The summary's counts, its list and that list's order, and
   the exit codes 2 and 3.

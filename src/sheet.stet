@@ -66,7 +66,11 @@ fn check_for_stray_quotes(text: Str) fails Mistake {
     if not has_row { return }
 
     if column_count == 0 { column_count = reader.row.size }
-    if reader.row.any(cell => could_hide_row(cell, column_count)) {
+
+    // Ditto marks in several columns share out a hidden row's commas among several cells.
+    dittoed = reader.row.filter(cell => is_between_ditto_marks(cell)).join("")
+    if could_hide_row(dittoed, column_count)
+        or reader.row.any(cell => could_hide_row(cell, column_count)) {
       fail mistake_at(
         reader.line,
         "a cell has a line break and enough commas to be a whole row (is there a stray quote?)",
@@ -77,4 +81,9 @@ fn check_for_stray_quotes(text: Str) fails Mistake {
 
 fn could_hide_row(cell: Str, column_count: Int) -> Bool {
   (cell.has('\n') or cell.has('\r')) and cell.count(",") + 1 >= column_count
+}
+
+// A ditto mark is alone in its cell, so what's between two begins and ends with a separator.
+fn is_between_ditto_marks(cell: Str) -> Bool {
+  [cell.bytes.first(), cell.bytes.last()].all(end => end is some(',' | '\r' | '\n'))
 }
