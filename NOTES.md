@@ -1,32 +1,26 @@
 # Notes
 
 ## Open questions for the owner
-- Should a cell ever be refused that doesn't have a whole row's commas by itself? The ticket says no, but
-  then ditto marks in three columns, on two rows running, still hide a load, against rule 15. So a row's
-  cells that both begin and end with a comma or a line break are counted together too. Rule 15 still has
-  the limits that README.md gives, since those files look just like sound ones.
+There are none.
 
 ## Rules that must always hold
 1. A cold spell never gives back shelf life already lost.
 2. Every minute of a trip counts as either measured or unknown for each probe.
-3. A load with a silence longer than the allowed gap is never passed automatically. A glitch doesn't
-   break a silence.
-4. A load that froze, or lost more than is allowed at any one probe, is rejected, however good its
+3. A load with a silence longer than the allowed gap is never passed automatically.
+4. A glitch never breaks a silence, and no minute is ever charged at its 85.0 C.
+5. A load that froze, or lost more than is allowed at any one probe, is rejected, however good its
    average is.
-5. A load whose logger can't be read is never passed, and doesn't hold up the other loads.
-6. At the probe that lost the most, no stretch ran further ahead of its average loss than the one
+6. A load whose logger can't be read is never passed. No logger's file, however large or damaged, holds
+   up another load or costs it its verdict, and no verdict depends on which loads are listed before it.
+7. At the probe that lost the most, no stretch ran further ahead of its average loss than the one
    that's reported.
-7. Exit code 0 from a run means that at least one load was judged, and that every load passed.
-8. No logger's file, however large, costs another load its verdict.
+8. Exit code 0 from a run means that at least one load was judged, and that every load passed.
 9. Every warm minute is in exactly one spell, so a probe's spells, shown or not, add up to its Warm
    time.
 10. A probe's extra is exactly what it would have saved had each warm minute been at `range_high`.
 11. Neither `--spells` nor the threshold for hidden spells changes a verdict.
-12. No minute is ever charged at a glitch's 85.0 C.
-13. Leaving glitches out changes nothing in the report of a load that has none in its trip.
-14. No load is ever judged on a table that starts above its product's range.
-15. No row of a CSV file is ever lost inside another row's cell.
-16. A load's verdict doesn't depend on which loads are listed before it.
+12. No load is ever judged on a table that starts above its product's range.
+13. Within the limits that README.md gives, no row of a CSV file is ever lost inside another row's cell.
 
 ## Other rules
 - Between two rows of a table, the rate follows a straight line, and is rounded up to a thousandth.
