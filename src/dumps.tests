@@ -13,3 +13,8 @@ pub fn dump_of(probe_count: u8, records: [(Int, List<i16>)]) -> List<u8> {
 
   concat([bytes, crc.crc32(0, bytes).le_bytes()])
 }
+
+// One probe's records, `step` minutes apart from minute 0 on.
+pub fn records_every(step: Int, tenths: [i16]) -> List<(Int, List<i16>)> {
+  List.filled_by(tenths.size, index => (index * step, List.filled(1, tenths[index])))
+}

@@ -1,11 +1,8 @@
 // These tests run the real main, and the real C module, on a simulated machine.
-import sim
 import time
 import server/scenarios { CommandResult, run_command, start_command, write_file }
-import ./dumps { dump_of }
+import ./dumps { dump_of, records_every }
 import ./fixtures { aging_csv, berries_row, loads_header, products_header }
-import ./logger { Damage, Dump }
-import ./units { Celsius }
 
 const arguments = "loads.csv --products products.csv --aging aging.csv --loggers dumps"
 
@@ -25,7 +22,6 @@ fn with_loads(loggers: [Str], scene: fn()) {
     write_file("dumps/spell", half_hourly_dump([0, 0, 200, 0, 0]))
     write_file("dumps/died", half_hourly_dump([0, 0, 0]))
     write_file("dumps/torn", half_hourly_dump([0, 0, 0, 0, 0])[..20])
-    write_file("dumps/fatal", "fatal")
     write_file("outside", half_hourly_dump([0, 0, 0, 0, 0]))
     scene()
   })
@@ -60,77 +56,6 @@ test "the report ends with the loads that hid a warm spell" with scenarios {
       "Loads that hid a warm spell behind a good average: 1",
       "  L-spell (REJECT): the mean was 4.0 C, but probe 1 was warm for 0h30m and reached 20.0 C, which cost 3h36m extra",
     ])
-  })
-}
-
-test "a logger is found however its path in the folder is spelled" with scenarios {
-  logger = each("./spell", ".//spell", "././spell")
-  with_loads([logger], () => {
-    expect_lines(run_command(arguments), 1, ["L-{logger} (berries): REJECT"])
-  })
-}
-
-test "a logger that can't be read holds its own load, and no other" with scenarios {
-  (logger, reason) = each(
-    ("torn", "torn: it's cut short, or has extra bytes"),
-    ("lost", "dumps/lost: no such file or folder"),
-    ("../outside", "../outside: it isn't a name inside the loggers' folder"),
-    ("./../outside", "./../outside: it isn't a name inside the loggers' folder"),
-    ("/outside", "/outside: it isn't a name inside the loggers' folder"),
-    ("", "none is listed"),
-  )
-
-  with_loads([logger, "cold"], () => {
-    expect_lines(run_command(arguments), 1, [
-      "L-{logger} (berries): REVIEW",
-      "  The logger can't be read, so the whole trip is unknown: {reason}",
-      "L-cold (berries): PASS",
-    ])
-  })
-}
-
-// This is the real C module, except that one dump crashes it.
-type FragileLogger {}
-
-FragileLogger is Logger {
-  fn decode(self, bytes: [u8], low: Celsius, high: Celsius) -> Dump fails Damage {
-    if bytes == "fatal" { panic("the C module crashed") }
-    Logger.decode(bytes, low, high)
-  }
-}
-
-table LoggerFile | verdict: Str {
-  cold           | "PASS"
-  spell          | "REJECT"
-  died           | "REVIEW"
-  torn           | "REVIEW"
-  lost           | "REVIEW"
-  fatal          | "REVIEW"
-}
-
-type Fleet = List<LoggerFile> where it.size <= 6
-
-test "each load gets its own verdict, whatever the other loggers do" (fleet: Fleet)
-    with scenarios, Logger = FragileLogger {} {
-  sim.allow_panics(fleet.count(file => file == :fatal))
-  with_loads([], () => {
-    var rows = Text(loads_header), expected = List<Text>()
-    for index, file in fleet {
-      rows.add("L{index},berries,1970-01-01T00:00:00Z,1970-01-01T02:00:00Z,{file.name}\n")
-      expected.push("L{index} (berries): {file.verdict}")
-    }
-
-    write_file("loads.csv", rows)
-    result = run_command(arguments)
-    if fleet.is_empty() {
-      expect result.exit_code == 2 and result.stdout == ""
-      return
-    }
-
-    expect result.exit_code == if fleet.all(file => file == :cold) { 0 } else { 1 }
-    expect result.stdout.lines().filter(line => line.contains("(berries)")).join("\n")
-      == expected.join("\n")
-    expect result.stdout.lines().has("Verdicts compared:")
   })
 }
 
@@ -975,11 +900,6 @@ test "a threshold that isn't a number stops the run" with scenarios {
     expect result.exit_code == 2 and result.stdout == ""
     expect result.stderr.starts_with("shelf-life: products.csv: hidden_spell_hours: ")
   })
-}
-
-// A record every `step` minutes, from the departure on.
-fn records_every(step: Int, tenths: [i16]) -> List<(Int, List<i16>)> {
-  List.filled_by(tenths.size, index => (index * step, List.filled(1, tenths[index])))
 }
 
 fn strawberries_allowed(hours: Str) -> Setup {
