@@ -44,3 +44,6 @@ pub const products_header =
 
 pub const berries_row = "berries,0,4,-1,5,30\n"
 pub const loads_header = "load,product,departed,arrived,logger\n"
+
+pub const stray_quote =
+  "a cell has a line break and enough commas to be a whole row (is there a stray quote?)"

@@ -59,42 +59,6 @@ test "the report ends with the loads that hid a warm spell" with scenarios {
   })
 }
 
-test "a mistake in any sheet stops the run before it prints a verdict" with scenarios {
-  (file, column) =
-    each(("aging.csv", "product"), ("products.csv", "product"), ("loads.csv", "load"))
-  with_loads(["cold"], () => {
-    write_file(file, "what\n")
-    expect run_command(arguments) == CommandResult {
-      exit_code: 2,
-      stderr: "shelf-life: {file}: there's no column named {column}\n",
-    }
-  })
-}
-
-test "a list with no loads is refused, since blank lines aren't loads" with scenarios {
-  text = each(loads_header.trim(), loads_header, "{loads_header}\n\n", "{loads_header}\r\n")
-  name = each("loads.csv", "./loads.csv")
-  with_loads([], () => {
-    write_file("loads.csv", text)
-    expect run_command(arguments.replace("loads.csv", name))
-      == CommandResult { exit_code: 2, stderr: "shelf-life: {name}: it lists no loads\n" }
-  })
-}
-
-test "any other mistake in a sheet is reported before a list with no loads" with scenarios {
-  (file, text, mistake) = each(
-    ("aging.csv", "what\n", "there's no column named product"),
-    ("products.csv", products_header, "berries has an aging table, but isn't listed"),
-    ("loads.csv", "load,product\n", "there's no column named departed"),
-  )
-
-  with_loads([], () => {
-    write_file(file, text)
-    expect run_command(arguments)
-      == CommandResult { exit_code: 2, stderr: "shelf-life: {file}: {mistake}\n" }
-  })
-}
-
 test "a missing sheet or option is refused" with scenarios {
   with_loads(["cold"], () => {
     expect run_command(arguments.replace("loads.csv", "x"))
@@ -171,14 +135,12 @@ data Shipment {
   departed: Str,
   minutes: Int,
   records: List<(Int, List<i16>)>,  // Their minutes count from the departure.
-  more_cells: Str = "",             // These end its row in the list of loads.
 }
 
 data Setup {
   products: Text = products_header + produce_rows,
   aging: Text = produce_aging_csv,
   options: Str = "",
-  more_columns: Str = "",  // These end the header of the list of loads.
 }
 
 fn expect_report(shipments: [Shipment], exit_code: u8, report: Str) {
@@ -195,12 +157,12 @@ fn Setup.expect_refusal(self, shipments: [Shipment], message: Str) {
 
 fn Setup.expect_result(self, shipments: [Shipment], expected: CommandResult) {
   scenarios.run(main, autostart: false, () => {
-    var rows = "{loads_header.trim()}{@more_columns}\n"
+    var rows = Text(loads_header)
     for shipment in shipments {
       name = shipment.name
       departed = time.parse(shipment.departed) else panic("a departure is a time")
       arrived = departed + 1m * shipment.minutes
-      rows.add("{name},{shipment.product},{departed},{arrived},{name}.tlog{shipment.more_cells}\n")
+      rows.add("{name},{shipment.product},{departed},{arrived},{name}.tlog\n")
 
       records = shipment.records.map(((at, tenths)) => (departed.seconds() / 60 + at, tenths))
       write_file("dumps/{name}.tlog", dump_of(u8(records[0].1.size), records))
@@ -893,15 +855,6 @@ test "the list names the probe that qualifies, and not one with more extra that 
     """)
 }
 
-test "a threshold that isn't a number stops the run" with scenarios {
-  with_loads(["cold"], () => {
-    write_file("products.csv", threshold_header + "berries,0.0,4.0,-0.8,20.000,30,soon\n")
-    result = run_command(arguments)
-    expect result.exit_code == 2 and result.stdout == ""
-    expect result.stderr.starts_with("shelf-life: products.csv: hidden_spell_hours: ")
-  })
-}
-
 fn strawberries_allowed(hours: Str) -> Setup {
   Setup { products: products_header + produce_rows.replace("-0.8,10.000", "-0.8,{hours}") }
 }
@@ -1202,13 +1155,12 @@ test "a probe that's stuck on its error code is silent, and its load is held" wi
   })
 }
 
-fn steady_hour(name: Str, tenths: i16, more_cells: Str = "") -> Shipment {
+fn steady_hour(name: Str, tenths: i16) -> Shipment {
   Shipment {
     name,
     departed: "2025-10-20T04:00:00Z",
     minutes: 60,
     records: records_every(30, [tenths, tenths, tenths]),
-    more_cells,
   }
 }
 
@@ -1266,116 +1218,4 @@ test "a table may start exactly at range_high" with scenarios {
     Loads that hid a warm spell behind a good average: 0
 
     """)
-}
-
-const stray_quote =
-  "a cell has a line break and enough commas to be a whole row (is there a stray quote?)"
-
-test "two ditto marks are refused, and don't make a frozen load vanish" with scenarios {
-  shipments = [
-    steady_hour("good", 10, ",dock 4"),
-    steady_hour("also-good", 20, `,"`),
-    Shipment { ..steady_hour("chilled", 105, `,"`), product: "bananas" },
-  ]
-
-  Setup { more_columns: ",notes" }.expect_refusal(shipments, "loads.csv: {stray_quote}, on line 3")
-}
-
-test "two ditto marks are refused in a table too" with scenarios {
-  aging = """
-    source,product,celsius,rate
-    handbook,strawberries,0.0,1.000
-    ",strawberries,5.0,1.800
-    ",strawberries,10.0,3.200
-    ,strawberries,30.0,20.000
-    """
-
-  Setup { products: strawberries_csv, aging }.expect_refusal(
-    [steady_hour("good", 10)],
-    "aging.csv: {stray_quote}, on line 3",
-  )
-}
-
-test "two ditto marks are refused in the products too" with scenarios {
-  products = (products_header + produce_rows)
-    .replace("minutes\n", "minutes,notes\n")
-    .replace("30\n", "30,\"\n")
-  Setup { products }.expect_refusal(
-    [steady_hour("good", 10)],
-    "products.csv: {stray_quote}, on line 2",
-  )
-}
-
-test "a note may have several lines, or many commas" with scenarios {
-  shipments = [
-    steady_hour("good", 10, ",\"Dock 4, gate B, bay 2\nRing first, then wait, please\""),
-    steady_hour("also-good", 20, `,"Pallets 1, 2, 3, 4, 5, 6, 7"`),
-  ]
-
-  Setup { ..strawberries_allowed("96.000"), more_columns: ",notes" }.expect_report(
-    shipments,
-    0,
-    """
-      good (strawberries): PASS
-        Trip: 2025-10-20 04:00 to 2025-10-20 05:00 UTC, 1h00m
-        Old verdict: accept, on a mean of 1.0 C
-        Shelf life used: 1h10m at probe 1, of 96h00m allowed
-        Costliest stretch: 2025-10-20 04:00 to 2025-10-20 05:00 UTC, up to 1.0 C, cost 1h10m in 1h00m
-        Probe   Used  Measured  Unknown   Warm  Frozen  Coldest  Warmest
-            1  1h10m     1h00m    0h00m  0h00m   0h00m    1.0 C    1.0 C
-
-      also-good (strawberries): PASS
-        Trip: 2025-10-20 04:00 to 2025-10-20 05:00 UTC, 1h00m
-        Old verdict: accept, on a mean of 2.0 C
-        Shelf life used: 1h20m at probe 1, of 96h00m allowed
-        Costliest stretch: 2025-10-20 04:00 to 2025-10-20 05:00 UTC, up to 2.0 C, cost 1h20m in 1h00m
-        Probe   Used  Measured  Unknown   Warm  Frozen  Coldest  Warmest
-            1  1h20m     1h00m    0h00m  0h00m   0h00m    2.0 C    2.0 C
-
-      Verdicts compared:
-        Old verdict  PASS  REVIEW  REJECT
-        accept          2       0       0
-        reject          0       0       0
-        unreadable      0       0       0
-
-      Loads that hid a warm spell behind a good average: 0
-
-      """,
-  )
-}
-
-test "unused columns may have the same name, in all three files" with scenarios {
-  setup = Setup {
-    products: "{products_header.trim()}, , \nstrawberries,0.0,4.0,-0.8,96.000,30,a,b\n",
-    aging: "product,celsius,rate,source, source\nstrawberries,0,1,a,b\nstrawberries,5,1.8,a,b\n",
-    more_columns: each(",note,note", ", , "),
-  }
-
-  setup.expect_report([steady_hour("good", 10, ",a,b")], 0, """
-    good (strawberries): PASS
-      Trip: 2025-10-20 04:00 to 2025-10-20 05:00 UTC, 1h00m
-      Old verdict: accept, on a mean of 1.0 C
-      Shelf life used: 1h10m at probe 1, of 96h00m allowed
-      Costliest stretch: 2025-10-20 04:00 to 2025-10-20 05:00 UTC, up to 1.0 C, cost 1h10m in 1h00m
-      Probe   Used  Measured  Unknown   Warm  Frozen  Coldest  Warmest
-          1  1h10m     1h00m    0h00m  0h00m   0h00m    1.0 C    1.0 C
-
-    Verdicts compared:
-      Old verdict  PASS  REVIEW  REJECT
-      accept          1       0       0
-      reject          0       0       0
-      unreadable      0       0       0
-
-    Loads that hid a warm spell behind a good average: 0
-
-    """)
-}
-
-test "a used column that's there twice is refused, even an optional one" with scenarios {
-  header = "{threshold_header.trim()}, hidden_spell_hours"
-  setup = Setup { products: "{header}\nstrawberries,0.0,4.0,-0.8,96.000,30,1,2\n" }
-  setup.expect_refusal(
-    [steady_hour("good", 10)],
-    "products.csv: two columns have the same name, on line 1",
-  )
 }
