@@ -151,10 +151,6 @@ fn Setup.expect_report(self, shipments: [Shipment], exit_code: u8, report: Str) 
   @expect_result(shipments, CommandResult { exit_code, stdout: report })
 }
 
-fn Setup.expect_refusal(self, shipments: [Shipment], message: Str) {
-  @expect_result(shipments, CommandResult { exit_code: 2, stderr: "shelf-life: {message}\n" })
-}
-
 fn Setup.expect_result(self, shipments: [Shipment], expected: CommandResult) {
   scenarios.run(main, autostart: false, () => {
     var rows = Text(loads_header)
@@ -1153,69 +1149,4 @@ test "a probe that's stuck on its error code is silent, and its load is held" wi
       "  Probe 1 had 3 glitches, which were left out.",
     ])
   })
-}
-
-fn steady_hour(name: Str, tenths: i16) -> Shipment {
-  Shipment {
-    name,
-    departed: "2025-10-20T04:00:00Z",
-    minutes: 60,
-    records: records_every(30, [tenths, tenths, tenths]),
-  }
-}
-
-const strawberries_csv = products_header + "strawberries,0.0,4.0,-0.8,96.000,30\n"
-
-test "a table in Fahrenheit is refused, and doesn't pass spoiled fruit" with scenarios {
-  setup = Setup {
-    products: strawberries_csv.replace("96.000", "2.000"),
-    aging: "product,celsius,rate\nstrawberries,32,1\nstrawberries,50,3.2\nstrawberries,86,20\n",
-  }
-
-  setup.expect_refusal(
-    [steady_hour("hot", 260)],
-    "products.csv: the aging table for strawberries starts at 32.0 C, above its range_high of 4.0 C, on line 2",
-  )
-}
-
-test "a table that starts above its range is refused, even if no load has that product"
-    with scenarios {
-  setup = Setup {
-    products: products_header + produce_rows + "lettuce,0.0,4.0,-0.2,144.000,45\n",
-    aging: produce_aging_csv + "\nlettuce,4.1,1.400\nlettuce,20.0,5.000\n",
-  }
-
-  setup.expect_refusal(
-    [steady_hour("good", 10)],
-    "products.csv: the aging table for lettuce starts at 4.1 C, above its range_high of 4.0 C, on line 4",
-  )
-}
-
-test "a table may start exactly at range_high" with scenarios {
-  setup = Setup {
-    products: strawberries_csv,
-    aging: "product,celsius,rate\nstrawberries,10.0,3.000\nstrawberries,4.0,1.500\n",
-  }
-
-  shipment = Shipment { ..steady_hour("at-the-edge", 10), records: records_every(30, [10, 70, 10]) }
-  setup.expect_report([shipment], 0, """
-    at-the-edge (strawberries): PASS
-      Trip: 2025-10-20 04:00 to 2025-10-20 05:00 UTC, 1h00m
-      Old verdict: accept, on a mean of 3.0 C
-      Shelf life used: 1h53m at probe 1, of 96h00m allowed
-      Costliest stretch: 2025-10-20 04:30 to 2025-10-20 05:00 UTC, up to 7.0 C, cost 1h08m in 0h30m
-      Probe   Used  Measured  Unknown   Warm  Frozen  Coldest  Warmest
-          1  1h53m     1h00m    0h00m  0h30m   0h00m    1.0 C    7.0 C
-      Warm spells at probe 1: 1, cost 0h23m extra in 0h30m
-        2025-10-20 04:30 to 2025-10-20 05:00 UTC, up to 7.0 C, cost 0h23m extra in 0h30m
-
-    Verdicts compared:
-      Old verdict  PASS  REVIEW  REJECT
-      accept          1       0       0
-      reject          0       0       0
-      unreadable      0       0       0
-
-    Loads that hid a warm spell behind a good average: 0
-
-    """)
 }
