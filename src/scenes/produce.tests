@@ -39,3 +39,6 @@ pub const bananas = Produce {
   freezes_at: 11,
   rates: [(10, 1), (30, 5)],
 }
+
+// A minute at the top of their range costs 2, so a spell's extra is easy to work out.
+pub const cherries = Produce { name: "cherries", rates: [(0, 1), (4, 2), (10, 5), (12, 8)] }
