@@ -1,3 +1,5 @@
+import ./fixtures { stray_quote }
+
 data Entry { id: Text }
 Entry is csv.Csv
 
@@ -127,11 +129,11 @@ table Heading | text: Str          | name: Str {
 }
 
 // With only one column, any line break in a cell could hide a row.
-type Header = List<Heading> where 2 <= it.size <= 7
+type Headings = List<Heading> where 2 <= it.size <= 7
 type LineCount = Int where 0 <= it <= 2
 
 test "only the used columns' names matter, and each row keeps its line" (
-  header: Header,
+  header: Headings,
   blank_lines: LineCount,
   has_mark: Bool,
   is_crlf: Bool,
@@ -157,4 +159,25 @@ test "only the used columns' names matter, and each row keeps its line" (
       message: "there's no column named id",
     }
   }
+}
+
+test "a hidden row is reported first, then the header, and then the rows from the top" {
+  dittoed = "\",1\n\",2\n"
+  (text, message) = each(
+    ("id,id\n{dittoed}", "{stray_quote}, on line 2"),
+    ("id,size\na,big\nb\n{dittoed}", "{stray_quote}, on line 4"),
+    ("size,size\n1\n", "two columns have the same name, on line 1"),
+    ("name,size\n\"a\"b,1\n", "there's no column named id"),
+    ("id,size\na,1.5\n\"b,1\n", "size: must be a whole number, on line 2"),
+    ("id,size\na,1,2,\"b\n", "a row has a different number of cells than the header, on line 2"),
+    // Nothing past invalid CSV can be read, so no hidden row is found there.
+    (
+      "id,size\na\nb\"c,1\n{dittoed}",
+      "a row has a different number of cells than the header, on line 2",
+    ),
+    ("\nid,size\n\"a,1\n", "a quote isn't closed, on line 3"),
+    ("\n\"id,size\n", "a quote isn't closed, on line 2"),
+  )
+
+  expect rows_of<Item>(text, optional: ["size"]) fails Mistake { message: Text(message) }
 }
