@@ -51,36 +51,37 @@ fn describe(problem: aging.BadTable) -> Text {
   }
 }
 
-data StartsTooWarm { mistake: Mistake }
+// A row of the products that has no mistake of its own, and the table that it names.
+data Listing {
+  line: Int,
+  row: read ProductRow,
+  allowed_loss: Life,
+  hidden_spell_threshold: Life,
+  aging: read aging.Table,
+}
 
 pub fn read_products(text: Str, tables: Tables) -> Catalog {
-  var catalog = Catalog(), names = Set<Text>(), too_warm = List<Mistake>()
-  for (line, row) in rows_of<ProductRow>(text, optional: ["hidden_spell_hours"]) {
-    if names.has(row.product) { fail mistake_at(line, "{row.product} is listed twice") }
-    names.add(row.product)
-
-    product = product_of(line, row, tables) catch StartsTooWarm(e) {
-      too_warm.push(e.mistake)
-      continue
-    }
-
-    catalog[row.product] = Frozen.of(product)
+  rows = rows_of<ProductRow>(text, optional: ["hidden_spell_hours"])
+  var listings = Map<Str, Listing>()
+  for (line, row) in rows {
+    if listings.has(row.product) { fail mistake_at(line, "{row.product} is listed twice") }
+    listings[row.product] = listing_of(line, row, tables)
   }
 
   // A misspelled name would otherwise drop a row from a table, and nobody would notice.
   for name, _ in tables {
-    if not names.has(name) {
+    if not listings.has(name) {
       fail Mistake { message: "{name} has an aging table, but isn't listed" }
     }
   }
 
-  // This comes last, since a misspelled name in a table's coldest row can be the cause.
-  if too_warm.first() is some(mistake) { fail mistake }
+  // A table that starts too warm is refused last, since its coldest row may be the misspelled one.
+  var catalog = Catalog()
+  for name, listing in listings { catalog[name] = Frozen.of(product_of(listing)) }
   catalog
 }
 
-fn product_of(line: Int, row: ProductRow, tables: Tables) -> Product {
-  // A row that wouldn't make a valid Product is refused as a mistake.
+fn listing_of(line: Int, row: ProductRow, tables: Tables) -> Listing {
   claim never panics
 
   if row.range_low > row.range_high { fail mistake_at(line, "range_low is above range_high") }
@@ -93,11 +94,17 @@ fn product_of(line: Int, row: ProductRow, tables: Tables) -> Product {
 
   aging_table =
     tables.get(row.product) else fail mistake_at(line, "{row.product} has no aging table")
-  if aging_table.coldest() > row.range_high {
-    start = "the aging table for {row.product} starts at {aging_table.coldest()} C"
-    fail StartsTooWarm {
-      mistake: mistake_at(line, "{start}, above its range_high of {row.range_high} C"),
-    }
+  Listing { line, row, allowed_loss, hidden_spell_threshold, aging: aging_table }
+}
+
+fn product_of(listing: Listing) -> Product {
+  // A listing that wouldn't make a valid Product is refused as a mistake.
+  claim never panics
+
+  row = listing.row
+  if listing.aging.coldest() > row.range_high {
+    start = "the aging table for {row.product} starts at {listing.aging.coldest()} C"
+    fail mistake_at(listing.line, "{start}, above its range_high of {row.range_high} C")
   }
 
   Product {
@@ -105,10 +112,10 @@ fn product_of(line: Int, row: ProductRow, tables: Tables) -> Product {
     range_low: row.range_low,
     range_high: row.range_high,
     freezes_at: row.freezes_at,
-    allowed_loss,
+    allowed_loss: listing.allowed_loss,
     allowed_gap: row.allowed_gap_minutes,
-    hidden_spell_threshold,
-    aging: aging_table,
+    hidden_spell_threshold: listing.hidden_spell_threshold,
+    aging: listing.aging,
   }
 }
 
