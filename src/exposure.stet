@@ -17,7 +17,9 @@ import ./timeline {
   Span, Trip, are_consecutive, cover, follow_readings, is_heard_after, spans_are_in_order, spans_of,
 }
 import ./units { Celsius, Minutes, Reading, Readings }
-import ./warmth { Spell, are_apart, are_spells_over, is_spell_over, spells_of, total_extra }
+import ./warmth {
+  Spell, are_apart, are_spells_over, is_spell_over, is_warm_span, spells_of, total_extra,
+}
 
 pub data Exposure {
   lost: Life,  // Unknown minutes add nothing, so with any of those, the true loss is higher.
@@ -139,7 +141,7 @@ pub fn exposure_of(readings: Readings, trip: Trip, product: Product) -> Exposure
     lost,
     measured,
     unknown: minutes_where(spans, span => span.celsius is none),
-    warm: minutes_where(spans, span => span.celsius is some(read) and product.is_warm(read)),
+    warm: minutes_where(spans, span => is_warm_span(span, product)),
     frozen: minutes_where(spans, span => span.celsius is some(read) and product.is_frozen(read)),
     longest_silence: longest_silence(spans),
     coldest: temperatures.min(),

@@ -18,3 +18,6 @@ pub data Product {
 pub fn Product.is_warm(self, celsius: Celsius) -> Bool { celsius > @range_high }
 
 pub fn Product.is_frozen(self, celsius: Celsius) -> Bool { celsius <= @freezes_at }
+
+// It's warmer than the aging table goes, so its true rate may be higher than the one it's charged.
+pub fn Product.is_past_table(self, celsius: Celsius) -> Bool { celsius > @aging.warmest() }

@@ -51,8 +51,7 @@ fn details_of(assessment: Assessment, product: Product) -> List<Text> {
   }
 
   probe = assessment.most_aged()
-  is_partial =
-    assessment.probes.any(each => each.findings.was_silent or each.findings.was_off_table)
+  is_partial = assessment.probes.any(each => each.findings.leave_doubt())
   lost = loss_beside_limit(probe.exposure.lost, product.allowed_loss)
   used = if is_partial { "at least {lost}" } else { lost }
   allowed = exact_text(product.allowed_loss)

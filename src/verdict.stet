@@ -14,6 +14,11 @@ pub type Verdict = pass | review | reject
 // What can be wrong at one probe.
 pub data Findings { lost_too_much: Bool, froze: Bool, was_silent: Bool, was_off_table: Bool }
 
+fn Findings.show_harm(self) -> Bool { @lost_too_much or @froze }
+
+// The probe may have lost more than it was charged.
+pub fn Findings.leave_doubt(self) -> Bool { @was_silent or @was_off_table }
+
 // Probes are numbered from 1.
 pub data Probe { number: Int, exposure: Exposure, findings: Findings }
 
@@ -176,7 +181,7 @@ fn assess_probe(number: Int, readings: Readings, trip: Trip, product: Product) -
     lost_too_much: exposure.lost > product.allowed_loss,
     froze: exposure.coldest is some(coldest) and product.is_frozen(coldest),
     was_silent: exposure.unknown > 0,
-    was_off_table: exposure.warmest is some(warmest) and warmest > product.aging.warmest(),
+    was_off_table: exposure.warmest is some(warmest) and product.is_past_table(warmest),
   }
 
   Probe { number, exposure, findings }
@@ -184,11 +189,8 @@ fn assess_probe(number: Int, readings: Readings, trip: Trip, product: Product) -
 
 // Known harm rejects a load whatever else is in doubt, since the doubt could only add to it.
 fn verdict_on(probes: [Probe]) -> Verdict {
-  if probes.any(probe => probe.findings.lost_too_much or probe.findings.froze) { return :reject }
-  if probes.any(probe => probe.findings.was_silent or probe.findings.was_off_table) {
-    return :review
-  }
-
+  if probes.any(probe => probe.findings.show_harm()) { return :reject }
+  if probes.any(probe => probe.findings.leave_doubt()) { return :review }
   :pass
 }
 
@@ -254,5 +256,5 @@ fn Probe.suffered_from_warmth(self, product: Product) -> Bool {
 
   extra_of(spells) >= product.hidden_spell_threshold
     or @was_tipped_over(product)
-    or spells.any(spell => spell.warmest > product.aging.warmest())
+    or spells.any(spell => product.is_past_table(spell.warmest))
 }

@@ -138,7 +138,7 @@ fn warm_runs(spans: [Span], product: Product) -> List<Run> {
   runs
 }
 
-fn is_warm_span(span: Span, product: Product) -> Bool {
+pub fn is_warm_span(span: Span, product: Product) -> Bool {
   span.celsius is some(celsius) and product.is_warm(celsius)
 }
 
@@ -161,7 +161,7 @@ fn spell_over(spans: [Span], run: Run, product: Product) -> Spell {
     to,
     warmest,
     extra: loss_over(own, product.aging) - product.aging.rate_at(product.range_high) * (to - from),
-    is_partial: borders_silence or warmest > product.aging.warmest(),
+    is_partial: borders_silence or product.is_past_table(warmest),
   }
 }
 
