@@ -1,8 +1,10 @@
 // What several modules' tests share.
 import ./aging { Row }
+import ./logger { Dump, MeanVerdict }
 import ./product { Product }
 import ./timeline { Trip }
 import ./units { Celsius, Minute, Reading, Readings }
+import ./verdict { Assessment, assess }
 
 // They age at a rate of 1 at 0 degrees, 3 at 10 and 9 at 20, and may lose five hours.
 pub fn berries() -> Product {
@@ -34,6 +36,17 @@ pub fn every_half_hour(temperatures: [Celsius]) -> Readings {
     at: index * 30,
     celsius: temperatures[index],
   })
+}
+
+// Assesses a dump of these probes. Its old verdict is the one that's given, whatever they read.
+pub fn assessed(
+  take probes: List<Readings>,
+  product: Product = berries(),
+  trip: Trip = two_hours,
+  mean: Celsius? = 2,
+  is_accepted: Bool = true,
+) -> Assessment {
+  assess(Dump { probes, mean_verdict: MeanVerdict { mean, is_accepted } }, trip, product)
 }
 
 // These describe the same berries as above.

@@ -2,6 +2,7 @@
 import printf
 import unicode
 import ./exposure { Exposure }
+import ./hiding { was_tipped_over }
 import ./logger { MeanVerdict }
 import ./manifest { Load }
 import ./product { Product }
@@ -32,7 +33,7 @@ pub fn describe_spells(probe: Probe, product: Product, limit: Size) -> Text {
   spells = probe.exposure.spells
   if spells.is_empty() { return "" }
 
-  ending = if probe.was_tipped_over(product) { ", which put it over the limit" } else { "" }
+  ending = if was_tipped_over(probe, product) { ", which put it over the limit" } else { "" }
   var text = "  Warm spells at probe {probe.number}: {spells.size}, {cost_text(spells)}{ending}\n"
 
   selection = select_costliest(spells, limit)

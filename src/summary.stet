@@ -2,6 +2,7 @@
 import printf
 import unicode
 import ./aging { Life }
+import ./hiding { hiding_probe }
 import ./manifest { Load }
 import ./verdict { Outcome, Verdict }
 import ./warmth { extra_of }
@@ -56,7 +57,7 @@ fn old_verdict(outcome: Outcome) -> OldVerdict {
 
 fn hidden_spell(load: Load, outcome: Outcome) -> HiddenSpell? {
   :assessed(assessment) = outcome else return none
-  probe = try assessment.hidden_warm_spell(load.product)
+  probe = try hiding_probe(assessment, load.product)
   mean = assessment.mean_verdict.mean else panic("an accepted load has a mean")
   warmest = probe.exposure.warmest else panic("a probe that was warm has a reading")
 

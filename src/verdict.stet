@@ -7,7 +7,6 @@ import ./minutes {
 import ./product { Product }
 import ./timeline { Trip, is_always_heard, is_heard_after }
 import ./units { Readings }
-import ./warmth { extra_of, total_extra }
 
 pub type Verdict = pass | review | reject
 
@@ -194,18 +193,6 @@ fn verdict_on(probes: [Probe]) -> Verdict {
   :pass
 }
 
-// It lost more than is allowed, and wouldn't have but for its warm spells.
-pub fn Probe.was_tipped_over(self, product: Product) -> Bool {
-  claim result == is_over_by_spells(self, product)
-
-  @exposure.lost - extra_of(@exposure.spells) <= product.allowed_loss < @exposure.lost
-}
-
-spec fn is_over_by_spells(probe: Probe, product: Product) -> Bool {
-  (lost, allowed) = (probe.exposure.lost.units, product.allowed_loss.units)
-  lost > allowed and not (lost - total_extra(probe.exposure.spells) > allowed)
-}
-
 // The probe that speaks for the load.
 pub fn Assessment.most_aged(self) -> Probe {
   claim @probes.has(result) and every other in @probes { result.outranks(other) }
@@ -217,44 +204,4 @@ pub fn Assessment.most_aged(self) -> Probe {
 spec fn Probe.outranks(self, other: Probe) -> Bool {
   @exposure.lost > other.exposure.lost
     or (@exposure.lost == other.exposure.lost and @number <= other.number)
-}
-
-// If a good average hid warm spells that mattered, this is the probe where they cost the most.
-pub fn Assessment.hidden_warm_spell(self, product: Product) -> Probe? {
-  claim (result is not none)
-    == (@mean_verdict.is_accepted and any probe in @probes { is_hurt_by_warmth(probe, product) })
-  claim if result is some(worst) {
-    @probes.has(worst) and is_hurt_by_warmth(worst, product) and every other in @probes {
-      not is_hurt_by_warmth(other, product) or worst.outranks_in_extra(other)
-    }
-  }
-
-  if not @mean_verdict.is_accepted { return none }
-  @probes
-    .filter(probe => probe.suffered_from_warmth(product))
-    .min_by(probe => (-extra_of(probe.exposure.spells), probe.number))
-}
-
-spec fn Probe.outranks_in_extra(self, other: Probe) -> Bool {
-  lead = total_extra(@exposure.spells) - total_extra(other.exposure.spells)
-  lead > 0 or (lead == 0 and @number <= other.number)
-}
-
-spec fn is_hurt_by_warmth(probe: Probe, product: Product) -> Bool {
-  spells = probe.exposure.spells
-  is_costly = total_extra(spells) >= product.hidden_spell_threshold.units
-  is_past_table = any spell in spells {
-    every row in product.aging.rows { spell.warmest > row.celsius }
-  }
-
-  spells.size > 0 and (is_costly or is_over_by_spells(probe, product) or is_past_table)
-}
-
-fn Probe.suffered_from_warmth(self, product: Product) -> Bool {
-  spells = @exposure.spells
-  if spells.is_empty() { return false }  // Even a threshold of 0 takes a spell.
-
-  extra_of(spells) >= product.hidden_spell_threshold
-    or @was_tipped_over(product)
-    or spells.any(spell => product.is_past_table(spell.warmest))
 }

@@ -1,15 +1,12 @@
 import ./aging { Life, Row }
-import ./fixtures { berries, every_half_hour, readings_at, two_hours }
+import ./fixtures { assessed, berries, every_half_hour, readings_at }
 import ./dumps { dump_of, no_reading }
+import ./hiding { hiding_probe }
 import ./logger { Logger }
 import ./model { Point, Rules, Sample }
 import ./units { Degrees }
 
 fn cold() -> Readings { every_half_hour([0, 0, 0, 0, 0]) }
-
-fn assessed(take probes: List<Readings>, is_accepted: Bool = true) -> Assessment {
-  assess(Dump { probes, mean_verdict: MeanVerdict { mean: 2, is_accepted } }, two_hours, berries())
-}
 
 // A second probe that has nothing wrong with it mustn't make up for this one.
 fn verdict_with(readings: Readings) -> Verdict {
@@ -65,32 +62,10 @@ test "the old verdict has no say in the new one" {
   expect assessed([cold()], is_accepted: false).verdict == :pass
 }
 
-test "a warm spell is hidden if the mean accepted it and it did harm" {
+test "the probe that lost the most speaks for the load, or the first of those that tie" {
   spoiled = every_half_hour([0, 0, 20, 0, 0])
   worse = every_half_hour([0, 20, 20, 0, 0])
-  expect assessed([cold(), spoiled, worse, worse]).hidden_warm_spell(berries())?.number == 3
   expect assessed([cold(), spoiled, worse, worse]).most_aged().number == 3
-  expect assessed([every_half_hour([0, 0, 10, 0, 0])]).hidden_warm_spell(berries())?.number == 1
-
-  expect assessed([spoiled], is_accepted: false).hidden_warm_spell(berries()) is none
-  expect assessed([every_half_hour([0, 0, 0, 0, 25])]).hidden_warm_spell(berries()) is none
-  expect assessed([every_half_hour([0, 0, 6.4, 0, 0])]).hidden_warm_spell(berries()) is none
-  expect assessed([every_half_hour([0, 0, -5, 0, 0])]).hidden_warm_spell(berries()) is none
-}
-
-test "a trip that was only too long hid no warm spell" {
-  product = Product { ..berries(), allowed_loss: 100 }
-  dump = Dump { probes: [cold()], mean_verdict: MeanVerdict { mean: 0, is_accepted: true } }
-  assessment = assess(dump, two_hours, product)
-  expect assessment.verdict == :reject and assessment.hidden_warm_spell(product) is none
-}
-
-test "spells are hidden from just the threshold up, and even one of 0 takes a spell" {
-  spell = assessed([every_half_hour([0, 0, 6.5, 0, 0])])
-  expect spell.hidden_warm_spell(Product { ..berries(), hidden_spell_threshold: 15 }) is not none
-  expect spell.hidden_warm_spell(Product { ..berries(), hidden_spell_threshold: 15.001 }) is none
-  expect assessed([cold()]).hidden_warm_spell(Product { ..berries(), hidden_spell_threshold: 0 })
-    is none
 }
 
 // These sit on each limit and just past it. Most are harmless, so that some loads pass.
@@ -141,7 +116,7 @@ fn expect_as_modeled(journey: Journey, rules: Rules) -> List<model.Totals> {
 
   // Few of these journeys have a good mean, so each is given one.
   accepted = Assessment { ..assessment, mean_verdict: MeanVerdict { mean: 2, is_accepted: true } }
-  expect accepted.hidden_warm_spell(product_of(rules))?.number == rules.hiding_probe(totals)
+  expect hiding_probe(accepted, product_of(rules))?.number == rules.hiding_probe(totals)
   totals
 }
 
