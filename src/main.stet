@@ -141,17 +141,6 @@ fn read_and_assess(load: Load, loggers: Path) -> Outcome {
   :assessed(assess(dump, load.trip, load.product))
 }
 
-fn print_load(load: Load, outcome: Outcome, spell_limit: SpellLimit) {
-  var text = report.describe(load, outcome)
-  if outcome is :assessed(assessment) {
-    for probe in assessment.probes {
-      text.add(report.describe_spells(probe, load.product, spell_limit))
-    }
-  }
-
-  io.write_stdout(text + "\n")
-}
-
 // Returns whether every load passed. Only one logger's readings are in memory at a time.
 fn print_report(loads: [Load], loggers: Path, spell_limit: SpellLimit) -> Bool {
   // No load is skipped, whatever came of those before it, unless the output is lost.
@@ -174,7 +163,7 @@ fn print_report(loads: [Load], loggers: Path, spell_limit: SpellLimit) -> Bool {
   var summary = Summary.new()
   for load in loads {
     outcome = examine(load, loggers)
-    print_load(load, outcome, spell_limit)
+    io.write_stdout(report.describe(load, outcome, spell_limit) + "\n")
     summary.add(load, outcome)
   }
 

@@ -13,7 +13,8 @@ import ./wording {
   cost_text, duration, exact_text, loss_beside_limit, loss_text, period, spell_text, stretch_text,
 }
 
-pub fn describe(load: Load, outcome: Outcome) -> Text {
+// The whole report on a load, with up to `spell_limit` of each probe's spells.
+pub fn describe(load: Load, outcome: Outcome, spell_limit: Size) -> Text {
   trip = load.trip
   heading = "{load.name} ({load.product.name}): {outcome.verdict().name.upper_ascii()}"
   details = match outcome {
@@ -25,11 +26,15 @@ pub fn describe(load: Load, outcome: Outcome) -> Text {
   var text = printf.replace_control_chars(heading) + "\n"
   text.add("  Trip: {period(trip.departed, trip.arrived)}, {duration(trip.minutes())}\n")
   for line in details { text.add("  {printf.replace_control_chars(line)}\n") }
+  if outcome is :assessed(assessment) {
+    for probe in assessment.probes { text.add(describe_spells(probe, load.product, spell_limit)) }
+  }
+
   text
 }
 
 // Shows up to `limit` of the probe's spells, or nothing if it has none.
-pub fn describe_spells(probe: Probe, product: Product, limit: Size) -> Text {
+fn describe_spells(probe: Probe, product: Product, limit: Size) -> Text {
   spells = probe.exposure.spells
   if spells.is_empty() { return "" }
 

@@ -10,10 +10,10 @@ fn load_named(name: Str) -> Load {
 
 fn report_on(take probes: List<Readings>, mean: Celsius?) -> Text {
   dump = Dump { probes, mean_verdict: MeanVerdict { mean, is_accepted: mean is not none } }
-  describe(load_named("A"), :assessed(verdict.assess(dump, two_hours, berries())))
+  describe(load_named("A"), :assessed(verdict.assess(dump, two_hours, berries())), 3)
 }
 
-test "a load's report has both verdicts, the costliest stretch and each probe" {
+test "a load's report has both verdicts, the costliest stretch, each probe and its spells" {
   expect report_on([every_half_hour([0, 0, 0, 0, 0]), every_half_hour([0, 0, 20, 0, 0])], 2) == """
     A (berries): REJECT
       Trip: 1970-01-01 00:00 to 1970-01-01 02:00 UTC, 2h00m
@@ -24,6 +24,8 @@ test "a load's report has both verdicts, the costliest stretch and each probe" {
       Probe   Used  Measured  Unknown   Warm  Frozen  Coldest  Warmest
           1  2h00m     2h00m    0h00m  0h00m   0h00m    0.0 C    0.0 C
           2  6h00m     2h00m    0h00m  0h30m   0h00m    0.0 C   20.0 C
+      Warm spells at probe 2: 1, cost 3h36m extra in 0h30m, which put it over the limit
+        1970-01-01 01:00 to 1970-01-01 01:30 UTC, up to 20.0 C, cost 3h36m extra in 0h30m
 
     """
 }
@@ -68,7 +70,7 @@ fn report_on_loss(lost: Rate, allowed_loss: Life) -> List<Text> {
     mean_verdict: MeanVerdict { mean: 0, is_accepted: true },
   }
 
-  describe(load, :assessed(verdict.assess(dump, load.trip, product)))
+  describe(load, :assessed(verdict.assess(dump, load.trip, product)), 3)
     .lines()
     .map(line => Text(line))
 }
@@ -117,7 +119,7 @@ test "a logger that recorded nothing has no stretch" {
 }
 
 test "a name can't forge a line of the report" {
-  expect describe(load_named("A: PASS\nB"), :unreadable("it's\nlost")) == """
+  expect describe(load_named("A: PASS\nB"), :unreadable("it's\nlost"), 3) == """
     A: PASS\u{fffd}B (berries): REVIEW
       Trip: 1970-01-01 00:00 to 1970-01-01 02:00 UTC, 2h00m
       The logger can't be read, so the whole trip is unknown: it's\u{fffd}lost
