@@ -8,13 +8,13 @@ import ./loss {
 }
 import ./minutes {
   are_true_spells, cost_in_range, cost_of, count_glitches, count_minutes, excess_between,
-  has_unknown_minute, is_frozen, is_inside_silence, is_measured_between, is_real, is_real_in_trip,
-  is_true_spell, is_true_stretch, is_unbeaten, is_warm, is_warm_at, loss_between, loss_in_range,
-  reading_after, reading_before, temperature_at, trip_loss, usual_rate,
+  has_unknown_minute, is_frozen, is_inside_silence, is_measured_between, is_never_silent, is_real,
+  is_real_in_trip, is_true_spell, is_true_stretch, is_unbeaten, is_warm, is_warm_at, loss_between,
+  loss_in_range, reading_after, reading_before, temperature_at, trip_loss, usual_rate,
 }
 import ./product { Product }
 import ./timeline {
-  Span, Trip, are_consecutive, cover, follow_readings, is_heard_after, spans_are_in_order, spans_of,
+  Span, Trip, are_consecutive, cover, follow_readings, spans_are_in_order, spans_of,
 }
 import ./units { Celsius, Minutes, Reading, Readings }
 import ./warmth {
@@ -76,11 +76,7 @@ pub fn exposure_of(readings: Readings, trip: Trip, product: Product) -> Exposure
   claim (result.unknown > 0) == has_unknown_minute(readings, trip, product)
 
   // A silence that's longer than allowed always leaves unknown minutes.
-  claim if result.unknown == 0 {
-    every minute in trip.departed..trip.arrived - product.allowed_gap {
-      is_heard_after(readings, minute, product.allowed_gap)
-    }
-  }
+  claim if result.unknown == 0 { is_never_silent(readings, trip, product.allowed_gap) }
 
   // No real reading is overlooked, not even one that stands for no minutes, between two silences.
   claim every reading in readings {

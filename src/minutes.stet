@@ -46,6 +46,26 @@ pub spec fn has_unknown_minute(readings: Readings, trip: Trip, product: Product)
   }
 }
 
+// A real temperature was read in the `allowed_gap` minutes that follow `minute`.
+pub spec fn is_heard_after(readings: [Reading], minute: Int, allowed_gap: Int) -> Bool {
+  any reading in readings {
+    is_real(reading) and minute < reading.at <= minute + allowed_gap
+  }
+}
+
+// The trip has no silence that's longer than allowed.
+pub spec fn is_never_silent(readings: [Reading], trip: Trip, allowed_gap: Int) -> Bool {
+  every minute in trip.departed..trip.arrived - allowed_gap {
+    is_heard_after(readings, minute, allowed_gap)
+  }
+}
+
+// And the probe has a real reading from it, even if it's shorter than the gap.
+pub spec fn is_always_heard(readings: [Reading], trip: Trip, allowed_gap: Int) -> Bool {
+  (any reading in readings { is_real_in_trip(reading, trip) })
+    and is_never_silent(readings, trip, allowed_gap)
+}
+
 // The moment is in a silence that's longer than allowed, and isn't the real reading that began it.
 pub spec fn is_inside_silence(
   readings: [Reading],

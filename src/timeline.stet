@@ -1,7 +1,10 @@
 // Turns one probe's uneven readings into spans of time, each either measured or unknown.
 part proofs/timeline
 
-import ./minutes { is_real, is_real_in_trip, reading_after, reading_before, temperature_at }
+import ./minutes {
+  is_always_heard, is_heard_after, is_never_silent, is_real, reading_after, reading_before,
+  temperature_at,
+}
 import ./units { Celsius, Minute, Minutes, Reading, Readings }
 
 pub data Trip { departed: Minute, arrived: Minute } where departed < arrived
@@ -33,21 +36,6 @@ pub spec fn are_consecutive(spans: [Span]) -> Bool {
   spans.size > 0 and cover(spans, spans[0].from, spans[spans.size - 1].to)
 }
 
-// A real temperature was read in the `allowed_gap` minutes that follow `minute`.
-pub spec fn is_heard_after(readings: [Reading], minute: Int, allowed_gap: Int) -> Bool {
-  any reading in readings {
-    is_real(reading) and minute < reading.at <= minute + allowed_gap
-  }
-}
-
-// The probe has a real reading from the trip, and no silence in it that's longer than allowed.
-pub spec fn is_always_heard(readings: [Reading], trip: Trip, allowed_gap: Int) -> Bool {
-  (any reading in readings { is_real_in_trip(reading, trip) })
-    and every minute in trip.departed..trip.arrived - allowed_gap {
-      is_heard_after(readings, minute, allowed_gap)
-    }
-}
-
 // Each span has the temperature that the readings give every one of its minutes.
 pub spec fn follow_readings(
   spans: [Span],
@@ -74,9 +62,7 @@ pub fn spans_of(readings: Readings, trip: Trip, allowed_gap: Minutes) -> List<Sp
 
   // If every minute counts as measured, the probe was never silent for longer than is allowed.
   claim if result.all(span => span.celsius is not none) {
-    every minute in trip.departed..trip.arrived - allowed_gap {
-      is_heard_after(readings, minute, allowed_gap)
-    }
+    is_never_silent(readings, trip, allowed_gap)
   }
 
   // And a probe that was heard, and was never silent for that long, has no unknown minutes.

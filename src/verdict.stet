@@ -2,10 +2,11 @@
 import ./exposure { Exposure, exposure_of, trip_loss_grows }
 import ./logger { Dump, MeanVerdict }
 import ./minutes {
-  has_unknown_minute, is_real_in_trip, is_true_stretch, is_unbeaten, is_warm, trip_loss,
+  has_unknown_minute, is_always_heard, is_never_silent, is_real_in_trip, is_true_stretch,
+  is_unbeaten, is_warm, trip_loss,
 }
 import ./product { Product }
-import ./timeline { Trip, is_always_heard, is_heard_after }
+import ./timeline { Trip }
 import ./units { Readings }
 
 pub type Verdict = pass | review | reject
@@ -43,7 +44,7 @@ pub fn assess(dump: Dump, trip: Trip, product: Product) -> Assessment {
 
   // In a load that passes, no probe was ever silent for longer than is allowed,
   claim if result.verdict == :pass {
-    every readings in dump.probes { is_never_silent(readings, trip, product) }
+    every readings in dump.probes { is_never_silent(readings, trip, product.allowed_gap) }
   }
 
   // or too warm for the table to say what it lost.
@@ -130,12 +131,6 @@ pub proof fn threshold_changes_no_verdict(
 spec fn is_harmed(readings: Readings, trip: Trip, product: Product) -> Bool {
   trip_loss(readings, trip, product) > product.allowed_loss.units or any reading in readings {
     is_real_in_trip(reading, trip) and reading.celsius <= product.freezes_at
-  }
-}
-
-spec fn is_never_silent(readings: Readings, trip: Trip, product: Product) -> Bool {
-  every minute in trip.departed..trip.arrived - product.allowed_gap {
-    is_heard_after(readings, minute, product.allowed_gap)
   }
 }
 
