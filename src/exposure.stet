@@ -1,4 +1,7 @@
 // Adds up what the produce around one probe went through.
+//
+// The promises are the claims of `exposure_of` and of the two proofs below it, which speak of the
+// readings. The steps that lead to them speak of spans, and are in proofs/.
 part proofs/exposure, proofs/spells, proofs/stretch
 
 import ./aging { Life, Rate }
@@ -63,19 +66,11 @@ pub fn exposure_of(readings: Readings, trip: Trip, product: Product) -> Exposure
   // Every minute is either measured or unknown.
   claim result.measured + result.unknown == trip.arrived - trip.departed
 
+  // The loss and the other totals are those of the trip's minutes.
   claim result.adds_up(readings, trip, product)
 
-  // No span takes anything off the loss. loss_is_never_given_back compares two arrivals.
-  spec timeline = spans_of(readings, trip, product.allowed_gap)
-  claim every count in 0..=timeline.size {
-    total_loss(timeline[..count], product.aging) <= result.lost.units
-  }
-
-  claim result.lost.units == total_loss(timeline, product.aging)
-
+  // Unknown minutes are never overlooked, and a silence that's too long always leaves some.
   claim (result.unknown > 0) == has_unknown_minute(readings, trip, product)
-
-  // A silence that's longer than allowed always leaves unknown minutes.
   claim if result.unknown == 0 { is_never_silent(readings, trip, product.allowed_gap) }
 
   // No real reading is overlooked, not even one that stands for no minutes, between two silences.

@@ -1,4 +1,6 @@
 // The shelf life that's lost over spans of time, and the stretch of them that cost the most.
+//
+// The claims here are steps toward the promises in exposure.stet.
 import ./aging { Life, Rate }
 import ./timeline { Span, are_consecutive, cover }
 import ./units { Celsius, Minute }

@@ -1,4 +1,6 @@
 // Turns one probe's uneven readings into spans of time, each either measured or unknown.
+//
+// The claims here are steps toward the promises in exposure.stet.
 part proofs/timeline
 
 import ./minutes {

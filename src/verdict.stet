@@ -1,4 +1,6 @@
 // The new verdict on a load, which goes by each of its probes and never by their average.
+//
+// The promises are the claims of the pub functions and proofs. Those of `assess_probe` are steps.
 import ./exposure { Exposure, exposure_of, trip_loss_grows }
 import ./logger { Dump, MeanVerdict }
 import ./minutes {

@@ -1,4 +1,7 @@
 // A probe's warm spells, and what they cost beyond the top of the product's range.
+//
+// The claims of `select_costliest` are promises. The others are steps toward those in
+// exposure.stet.
 import ./aging { Life }
 import ./loss { loss_over, total_loss }
 import ./minutes { is_warm }
