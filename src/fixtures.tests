@@ -1,6 +1,7 @@
 // What several modules' tests share.
 import ./aging { Row }
 import ./logger { Dump, MeanVerdict }
+import ./manifest { Load }
 import ./product { Product }
 import ./timeline { Trip }
 import ./units { Celsius, Minute, Reading, Readings }
@@ -36,6 +37,10 @@ pub fn every_half_hour(temperatures: [Celsius]) -> Readings {
     at: index * 30,
     celsius: temperatures[index],
   })
+}
+
+pub fn load_named(name: Str) -> Load {
+  Load { name, product: Frozen.of(berries()), trip: two_hours, logger: "a" }
 }
 
 // Assesses a dump of these probes. Its old verdict is the one that's given, whatever they read.

@@ -1,10 +1,9 @@
 // These tests call the real C module, in its sandbox.
-import ./dumps { dump_of, no_reading }
+import ./dumps { dump_of, no_reading, records_every }
 import ./units { Degrees, Reading }
 
 fn verdict_on(readings: [i16]) -> MeanVerdict {
-  records = List.filled_by(readings.size, index => (index, List.filled(1, readings[index])))
-  Logger.decode(dump_of(1, records), 0, 4).mean_verdict
+  Logger.decode(dump_of(1, records_every(1, readings)), 0, 4).mean_verdict
 }
 
 test "each probe gets its own readings, without those that it missed" {

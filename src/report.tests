@@ -1,16 +1,11 @@
 import ./aging { Life, Rate, Row }
-import ./fixtures { berries, every_half_hour, readings_at, two_hours }
-import ./logger { Dump }
+import ./fixtures { assessed, berries, every_half_hour, load_named, readings_at }
 import ./timeline { Trip }
 import ./units { Readings }
 
-fn load_named(name: Str) -> Load {
-  Load { name, product: Frozen.of(berries()), trip: two_hours, logger: "a" }
-}
-
 fn report_on(take probes: List<Readings>, mean: Celsius?) -> Text {
-  dump = Dump { probes, mean_verdict: MeanVerdict { mean, is_accepted: mean is not none } }
-  describe(load_named("A"), :assessed(verdict.assess(dump, two_hours, berries())), 3)
+  assessment = assessed(probes, mean: mean, is_accepted: mean is not none)
+  describe(load_named("A"), :assessed(assessment), 3)
 }
 
 test "a load's report has both verdicts, the costliest stretch, each probe and its spells" {
@@ -65,14 +60,8 @@ fn report_on_loss(lost: Rate, allowed_loss: Life) -> List<Text> {
     trip: Trip { departed: 0, arrived: 1 },
   }
 
-  dump = Dump {
-    probes: [every_half_hour([0])],
-    mean_verdict: MeanVerdict { mean: 0, is_accepted: true },
-  }
-
-  describe(load, :assessed(verdict.assess(dump, load.trip, product)), 3)
-    .lines()
-    .map(line => Text(line))
+  assessment = assessed([every_half_hour([0])], product, load.trip)
+  describe(load, :assessed(assessment), 3).lines().map(line => Text(line))
 }
 
 test "a load that passes isn't shown as over a limit that has part of a minute" {
@@ -128,8 +117,7 @@ test "a name can't forge a line of the report" {
 }
 
 fn spells_report(readings: Readings, limit: Size, product: Product = berries()) -> Text {
-  dump = Dump { probes: [readings], mean_verdict: MeanVerdict { mean: 0, is_accepted: true } }
-  describe_spells(verdict.assess(dump, two_hours, product).probes[0], product, limit)
+  describe_spells(assessed([readings], product).probes[0], product, limit)
 }
 
 test "a probe with no spells has no lines for them" {

@@ -1,18 +1,9 @@
-import ./fixtures { berries, every_half_hour, two_hours }
-import ./logger { Dump, MeanVerdict }
+import ./fixtures { assessed, every_half_hour, load_named }
 import ./units { Celsius }
 
 fn Summary.add_trip(edit self, name: Str, temperatures: [Celsius], is_accepted: Bool) {
-  dump = Dump {
-    probes: [every_half_hour(temperatures)],
-    mean_verdict: MeanVerdict { mean: 4, is_accepted },
-  }
-
-  @add(load_named(name), :assessed(verdict.assess(dump, two_hours, berries())))
-}
-
-fn load_named(name: Str) -> Load {
-  Load { name, product: Frozen.of(berries()), trip: two_hours, logger: "a" }
+  assessment = assessed([every_half_hour(temperatures)], mean: 4, is_accepted: is_accepted)
+  @add(load_named(name), :assessed(assessment))
 }
 
 test "loads are counted by both verdicts, and hidden spells are named" {
