@@ -1,17 +1,7 @@
-import ./fixtures { aging_csv, berries, berries_row, products_header }
+import ./fixtures { aging_csv, berries, berries_row, mistake_in, products_header }
 
 fn catalog_of(rows: Str) -> Catalog {
   read_products(products_header + rows, read_tables(aging_csv))
-}
-
-fn products_mistake(rows: Str) -> Text {
-  _ = catalog_of(rows) catch e { return e.message }
-  "nothing"
-}
-
-fn tables_mistake(text: Str) -> Text {
-  _ = read_tables(text) catch e { return e.message }
-  "nothing"
 }
 
 test "a product is read with its table" {
@@ -25,34 +15,38 @@ test "columns and rows may come in any order, with spaces and other columns" {
 
 test "spaces around a column's name are ignored too" {
   expect read_tables(aging_csv.replace(",", each(", ", " ,", ",\t"))) == read_tables(aging_csv)
-  expect tables_mistake("product,celsius,rate, rate\n")
+  expect mistake_in(() => read_tables("product,celsius,rate, rate\n"))
     == "two columns have the same name, on line 1"
 }
 
 test "a mistake in a table is refused" {
-  expect tables_mistake("") == "there's no column named product"
-  expect tables_mistake("product,celsius\n") == "there's no column named rate"
-  expect tables_mistake(aging_csv + "berries,-5,-0.1") == "rate: must be 0 to 1000000, on line 5"
-  expect tables_mistake(aging_csv + "berries,5.25,2")
+  expect mistake_in(() => read_tables("")) == "there's no column named product"
+  expect mistake_in(() => read_tables("product,celsius\n")) == "there's no column named rate"
+  expect mistake_in(() => read_tables(aging_csv + "berries,-5,-0.1"))
+    == "rate: must be 0 to 1000000, on line 5"
+  expect mistake_in(() => read_tables(aging_csv + "berries,5.25,2"))
     == "celsius: must be a number with at most 1 decimal places, on line 5"
-  expect tables_mistake(aging_csv + "berries,5")
+  expect mistake_in(() => read_tables(aging_csv + "berries,5"))
     == "a row has a different number of cells than the header, on line 5"
-  expect tables_mistake(aging_csv + " ,5,2") == "product: can't be blank, on line 5"
-  expect tables_mistake(aging_csv + "berries,10,3")
+  expect mistake_in(() => read_tables(aging_csv + " ,5,2")) == "product: can't be blank, on line 5"
+  expect mistake_in(() => read_tables(aging_csv + "berries,10,3"))
     == "the table for berries has two rows for 10.0 C"
-  expect tables_mistake(aging_csv + "berries,30,8")
+  expect mistake_in(() => read_tables(aging_csv + "berries,30,8"))
     == "the table for berries has a lower rate at 30.0 C than at a colder temperature"
 }
 
 test "a mistake in a product is refused" {
-  expect products_mistake(berries_row + berries_row) == "berries is listed twice, on line 3"
-  expect products_mistake("kale,0,4,-1,5,30") == "kale has no aging table, on line 2"
-  expect products_mistake("") == "berries has an aging table, but isn't listed"
-  expect products_mistake("berries,4,0,-1,5,30") == "range_low is above range_high, on line 2"
-  expect products_mistake("berries,0,4,-1,-5,30") == "allowed_loss_hours is negative, on line 2"
-  expect products_mistake("berries,0,4,-1,1000000000000000,30")
+  expect mistake_in(() => catalog_of(berries_row + berries_row))
+    == "berries is listed twice, on line 3"
+  expect mistake_in(() => catalog_of("kale,0,4,-1,5,30")) == "kale has no aging table, on line 2"
+  expect mistake_in(() => catalog_of("")) == "berries has an aging table, but isn't listed"
+  expect mistake_in(() => catalog_of("berries,4,0,-1,5,30"))
+    == "range_low is above range_high, on line 2"
+  expect mistake_in(() => catalog_of("berries,0,4,-1,-5,30"))
+    == "allowed_loss_hours is negative, on line 2"
+  expect mistake_in(() => catalog_of("berries,0,4,-1,1000000000000000,30"))
     == "allowed_loss_hours is too large, on line 2"
-  expect products_mistake("berries,0,4,-1,5,-30")
+  expect mistake_in(() => catalog_of("berries,0,4,-1,5,-30"))
     == "allowed_gap_minutes: must be 0 to 4294967295, on line 2"
 }
 
@@ -96,7 +90,7 @@ test "a threshold that's missing or blank is exactly a twentieth of the allowed 
 
 test "a threshold is checked like the allowed loss" {
   cell = each("-0.001", "1000000000000000", "0.0001", "soon")
-  mistake = products_mistake("berries,0,4,-1,{cell},30")
+  mistake = mistake_in(() => catalog_of("berries,0,4,-1,{cell},30")) else ""
   expect mistake.starts_with("allowed_loss_hours")
   expect threshold_of("5", cell) fails Mistake {
     message: mistake.replace("allowed_loss_hours", "hidden_spell_hours"),

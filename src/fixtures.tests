@@ -3,6 +3,7 @@ import ./aging { Row }
 import ./logger { Dump, MeanVerdict }
 import ./manifest { Load }
 import ./product { Product }
+import ./sheet { Mistake }
 import ./timeline { Trip }
 import ./units { Celsius, Minute, Reading, Readings }
 import ./verdict { Assessment, assess }
@@ -62,6 +63,12 @@ pub const products_header =
 
 pub const berries_row = "berries,0,4,-1,5,30\n"
 pub const loads_header = "load,product,departed,arrived,logger\n"
+
+// Returns the message that `read_sheet` is refused with, if it is.
+pub fn mistake_in<T: Owned>(read_sheet: fn() -> T fails Mistake) -> Text? {
+  _ = read_sheet() catch mistake { return mistake.message }
+  none
+}
 
 pub const stray_quote =
   "a cell has a line break and enough commas to be a whole row (is there a stray quote?)"

@@ -1,23 +1,17 @@
 import tasks
 import ./aging
-import ./fixtures { berries, berries_row, loads_header, products_header, two_hours }
-import ./sheet { Mistake }
+import ./fixtures {
+  aging_csv, berries, berries_row, loads_header, mistake_in, products_header, two_hours,
+}
 import ./units { Degrees }
 
 fn loads_of(rows: Str) -> List<Load> {
-  read_loads(
-    loads_header + rows,
-    Map.of([berries()], product => (product.name, Frozen.of(product))),
-  )
+  products = catalog.read_products(products_header + berries_row, catalog.read_tables(aging_csv))
+  read_loads(loads_header + rows, products)
 }
 
 fn trip_between(departed: Str, arrived: Str) -> Trip {
   loads_of("A,berries,{departed},{arrived},a.tlog")[0].trip
-}
-
-fn mistake_in(rows: Str) -> Text {
-  _ = loads_of(rows) catch Mistake(e) { return e.message }
-  "nothing"
 }
 
 const row = "A,berries,1970-01-01T00:00:00Z,1970-01-01T02:00:00Z,a.tlog\n"
@@ -40,13 +34,15 @@ test "the longest trip fits a logger's clock" {
 }
 
 test "a mistake in a load is refused" {
-  expect mistake_in("") == "it lists no loads"
-  expect mistake_in(row + row) == "A is listed twice, on line 3"
-  expect mistake_in(row.replace("berries", "kale")) == "there's no product named kale, on line 2"
-  expect mistake_in(row.replace("T02", "T00")) == "arrived: must be later than departed, on line 2"
-  expect mistake_in(row.replace("Z", ""))
+  expect mistake_in(() => loads_of("")) == "it lists no loads"
+  expect mistake_in(() => loads_of(row + row)) == "A is listed twice, on line 3"
+  expect mistake_in(() => loads_of(row.replace("berries", "kale")))
+    == "there's no product named kale, on line 2"
+  expect mistake_in(() => loads_of(row.replace("T02", "T00")))
+    == "arrived: must be later than departed, on line 2"
+  expect mistake_in(() => loads_of(row.replace("Z", "")))
     == "departed: must be a time such as 2027-01-04T06:00:00Z, on line 2"
-  expect mistake_in(row.replace("1970", "1969"))
+  expect mistake_in(() => loads_of(row.replace("1970", "1969")))
     == "departed: must be in 1970 or later, when a logger's clock starts, on line 2"
 }
 

@@ -1,14 +1,9 @@
-import ./fixtures { stray_quote }
+import ./fixtures { mistake_in, stray_quote }
 
 data Entry { id: Text }
 Entry is csv.Csv
 
 fn ids_in(text: Str) -> List<Text> { rows_of<Entry>(text).map(((_, entry)) => entry.id) }
-
-fn mistake_in(text: Str) -> Text {
-  _ = ids_in(text) catch e { return e.message }
-  "nothing"
-}
 
 type Line = Int where 0 <= it <= 4  // The header is line 0.
 type Column = Int where 0 <= it <= 3
@@ -37,7 +32,7 @@ fn expect_no_row_lost(quotes: [StrayQuote], line_end: Str) {
   }
 
   text = lines.map(cells => cells.join(",")).join(line_end)
-  is_refused = mistake_in(text) != "nothing"
+  is_refused = mistake_in(() => ids_in(text)) is not none
   expect is_refused or ids_in(text).size == 4 or reads_as_notes(text, quotes)
 }
 
@@ -60,7 +55,7 @@ test "no row is lost among ditto marks, in any of the cells of two rows running"
 
 test "ditto marks in three columns are refused, though no one cell has a row's commas" {
   text = each("id,a,b,c\n1,\",\",\"\n2,\",\",\"\n", "a,id,b,c\n\",\",\",z\nx,\",y,z\n")
-  expect mistake_in(text).ends_with("(is there a stray quote?), on line 2")
+  expect mistake_in(() => ids_in(text)) == "{stray_quote}, on line 2"
 }
 
 test "a note's commas aren't added to those of the other notes in its row" {
@@ -100,7 +95,7 @@ test "a cell is refused exactly when it has a line break and a whole row's comma
 
   has_line_break = note.any(piece => piece is :lf | :crlf | :cr)
   if has_line_break and note.count(piece => piece == :comma) >= width - 1 {
-    expect mistake_in(text).ends_with("(is there a stray quote?), on line {line}")
+    expect mistake_in(() => ids_in(text)) == "{stray_quote}, on line {line}"
   } else {
     expect ids_in(text) == ["1", "2", "3"]
   }
@@ -108,7 +103,7 @@ test "a cell is refused exactly when it has a line break and a whole row's comma
 
 test "a stray quote is suggested, whatever else it does to its row" {
   text = each("id,a,b\n1,\",y\n2,x,\"\n", "\n\",a,id\n\",x,1\n", "id,a,b\n\",x,y\n1,x,y\n2,\",y\n")
-  expect mistake_in(text).ends_with("(is there a stray quote?), on line 2")
+  expect mistake_in(() => ids_in(text)) == "{stray_quote}, on line 2"
 }
 
 data Item { id: Text, size: Int? }
