@@ -63,42 +63,54 @@ test "a cold reading at the end of a trip doesn't give back the warm minutes bef
 
 type Wait = Int where 1 <= it <= 40
 
-test "a trip never ends with less lost than at any reading on the way" (steps: List<(Wait, i8)>) {
-  var readings = List<Reading>(), now = 0, lost_so_far: Life = 0
-  for (wait, half_degrees) in steps {
+// Each step is the wait for a reading, and what's drawn for it. The first wait starts at minute 0.
+fn readings_of<T>(steps: [(Wait, T)], celsius_of: fn(T) -> Celsius) -> Readings {
+  var readings = List<Reading>(), now = 0
+  for (wait, drawn) in steps {
     now += wait
-    readings.push(Reading { at: now, celsius: Degrees.units(Int(half_degrees) * 5) })
-    lost = exposure_of(readings, Trip { departed: 0, arrived: now }, berries()).lost
+    readings.push(Reading { at: now, celsius: celsius_of(drawn) })
+  }
+
+  readings
+}
+
+fn half_degrees(count: i8) -> Celsius { Degrees.units(Int(count) * 5) }
+
+// It runs from minute 0 until a minute after the last reading.
+fn trip_around(readings: Readings) -> Trip {
+  Trip { departed: 0, arrived: (readings.last()?.at else 0) + 1 }
+}
+
+test "a trip never ends with less lost than at any reading on the way" (steps: List<(Wait, i8)>) {
+  var lost_so_far: Life = 0
+  for count in 1..=steps.size {
+    readings = readings_of(steps[..count], half_degrees)
+    trip = Trip { departed: 0, arrived: readings[count - 1].at }
+    lost = exposure_of(readings, trip, berries()).lost
     expect lost >= lost_so_far
     lost_so_far = lost
   }
 }
 
-type Steps = List<(Wait, i8)> where it.size <= 8
+type Steps = List<(Wait, i8)> where 1 <= it.size <= 8
 
-test "a minute more never lowers the loss, unless it makes a silence too long" (steps: Steps) {
-  var readings = List<Reading>(), now = 0
-  for (wait, half_degrees) in steps {
-    readings.push(Reading { at: now, celsius: Degrees.units(Int(half_degrees) * 5) })
-    now += wait
-  }
-
-  for arrived in 1..now {
-    sooner = exposure_of(readings, Trip { departed: 0, arrived }, berries())
-    later = exposure_of(readings, Trip { departed: 0, arrived: arrived + 1 }, berries())
+test "a minute more never lowers the loss, unless it makes a silence too long" (
+  steps: Steps,
+  last_wait: Wait,
+) {
+  readings = readings_of(steps, half_degrees)
+  departed = readings[0].at
+  for arrived in departed + 1..readings[readings.size - 1].at + last_wait {
+    sooner = exposure_of(readings, Trip { departed, arrived }, berries())
+    later = exposure_of(readings, Trip { departed, arrived: arrived + 1 }, berries())
     expect later.lost >= sooner.lost or later.unknown == sooner.unknown + 31
   }
 }
 
 test "a reading lasts as long when it's warm as when it's cold" (steps: List<(Wait, Bool)>) {
-  var readings = List<Reading>(), opposites = List<Reading>(), now = 0
-  for (wait, is_warm) in steps {
-    now += wait
-    readings.push(Reading { at: now, celsius: if is_warm { 20 } else { 0 } })
-    opposites.push(Reading { at: now, celsius: if is_warm { 0 } else { 20 } })
-  }
-
-  trip = Trip { departed: 0, arrived: now + 1 }
+  readings = readings_of(steps, is_hot => if is_hot { 20 } else { 0 })
+  opposites = readings_of(steps, is_hot => if is_hot { 0 } else { 20 })
+  trip = trip_around(readings)
   first = exposure_of(readings, trip, berries())
   second = exposure_of(opposites, trip, berries())
   expect first.warm + second.warm == first.measured
@@ -108,15 +120,10 @@ test "a reading lasts as long when it's warm as when it's cold" (steps: List<(Wa
 test "the spells add up to the warm time, and to what staying in range would have saved" (
   steps: List<(Wait, i8)>,
 ) {
-  var readings = List<Reading>(), in_range = List<Reading>(), now = 0
-  for (wait, half_degrees) in steps {
-    now += wait
-    celsius = Degrees.units(Int(half_degrees) * 5)
-    readings.push(Reading { at: now, celsius })
-    in_range.push(Reading { at: now, celsius: min(celsius, berries().range_high) })
-  }
-
-  trip = Trip { departed: 0, arrived: now + 1 }
+  readings = readings_of(steps, half_degrees)
+  range_high = berries().range_high
+  in_range = readings_of(steps, count => min(half_degrees(count), range_high))
+  trip = trip_around(readings)
   exposure = exposure_of(readings, trip, berries())
   expect exposure.spells.sum(spell => spell.to - spell.from) == exposure.warm
   expect extra_of(exposure.spells) == exposure.lost - exposure_of(in_range, trip, berries()).lost
