@@ -22,6 +22,10 @@ cp -R "$(dirname "$0")/../sample/." .
 expect_exit 1 "$PROGRAM" loads.csv --products products.csv --aging aging.csv --loggers loggers
 diff report.txt out
 
+# README.md shows this run, indented, from its first line to its last.
+expect_exit 1 "$PROGRAM" one-load.csv --products products.csv --aging aging.csv --loggers loggers
+sed -n '/^    S-102 (strawberries)/,/^      S-102 (REJECT)/{s/^    //;p;}' "$(dirname "$0")/../README.md" | diff - out
+
 head -n 2 loads.csv > good.csv
 expect_exit 0 "$PROGRAM" good.csv --products products.csv --aging aging.csv --loggers loggers
 
