@@ -23,49 +23,27 @@ There are none.
 13. Within the limits that README.md gives, no row of a CSV file is ever lost inside another row's cell.
 
 ## Other rules
-- Between two rows of a table, the rate follows a straight line, and is rounded up to a thousandth.
-  Past either end it's the nearest row's rate, so frozen minutes still age.
+These are the ones that neither SPEC.md nor README.md gives.
+
+### The CSV files
+- A mistake in a CSV file stops the run before any verdict. That includes a load or a product that's
+  listed twice, an unknown product, a product with no table, a table with no product and a row of
+  nothing but commas or spaces. Empty lines are skipped.
+- CSV columns may come in any order. Other columns are ignored whatever their names, but a used one
+  that's there twice is refused. Spaces around a name or a value are ignored too, unless they're
+  outside its quotes.
+- Temperatures have at most one decimal place. Rates have three, and run from 0 to 1,000,000.
 - A table is refused if it repeats a temperature, or if its rate falls as it gets warmer. For produce
   that's hurt by chilling, set `freezes_at` to where that harm begins.
+- A cell that could hide a row is looked for in the header too, and down to the first row that isn't
+  valid CSV. It's reported before the other mistakes in its file. A lone CR counts as a line break, and
+  unused columns count toward a whole row.
 - A table that starts above its product's range is reported on that product's line, after any other
   mistake in the products or the tables.
-- Temperatures have at most one decimal place. Rates have three, and run from 0 to 1,000,000.
-- There's one aging table for each product, and the aging is added up for each probe. The probe that
-  lost the most speaks for the load.
-- Readings from outside the trip are left out of the new verdict, however near its ends they are. The
-  old one still averages the whole dump, across all probes, and rounds to a tenth before it compares.
-- Only the part of a silence that's in the trip counts. So one from 05:31 to 06:29 passes a gap of 30
-  minutes, if the load left at 06:00.
-- Once a silence passes the allowed gap, even its first minutes are unknown. So a later arrival can
-  show a lower loss, marked "at least". That can turn REJECT into REVIEW, but never into PASS.
-- A glitch is a reading of exactly 85.0 C, even for a product whose table or range goes that high. Only
-  the old verdict, its mean and the count of glitches take it in. Elsewhere, "reading" means a real one.
-- A probe that gave only glitches during the trip "has no readings from the trip", and its glitches
-  are counted in the next sentence. The count has no commas, as in "1200 glitches".
-- No freeze is too brief to count. One reading at or below the product's freezing point rejects the load.
-- A probe with no readings from the trip is all unknown, even if the trip is shorter than the gap.
-- A trip is widened to whole minutes, and a reading at either end of that counts. So an arrival at
-  06:00:01 takes in the reading at 06:01. A trip can't start before 1970.
-- The report shows times in UTC, and rounds losses up to a whole minute. But if the allowed loss has
-  part of a minute, it and the loss beside it are exact, as in 2h00.6m.
-- The costliest stretch is the one whose loss ran furthest ahead of its probe's average for the trip.
-  Only the probe that lost the most is searched. If that one was steady, the whole trip is shown, even
-  though a colder probe had a sharp spell.
-- A stretch's average rate is rounded up to a thousandth. Of stretches that tie, the longest is shown,
-  and then the earliest. Of probes that tie, the first is.
-- Extras are added and compared exactly, and always printed rounded up to a whole minute. So the printed
-  parts may add up to more than the printed total, and a load that shows just the threshold may be
-  under it.
-- Of spells that tie for the most extra, the earlier is shown. "Others" appears only if some spells are
-  shown and some aren't.
-- Only an unknown minute of the trip makes the spell beside it cost "at least". The trip's ends don't.
-- A spell counts even if its extra is nothing, as where the table is flat. A threshold of 0 lists every
-  load that the mean accepted and that has a spell, and none that has no spell.
-- A reading that's charged for no minutes makes no spell, so it can't get a load listed, even if it's
-  past the table's end. But "reached" in the list is the probe's Warmest, which may be such a reading.
-- The list names the probe with the most extra of those that qualify, or the first of those that tie.
-  Loads that tie keep the order of LOADS.
-- The dumps' format is the one in legacy/tlog.h. Another decoder would replace that folder and its glue.
+- A list with no loads is reported after any other mistake in the three files, and before a missing
+  loggers' folder.
+
+### Loggers
 - A logger's path may be relative to the loggers' folder, or absolute. An absolute one may reach the
   folder, or anything in it, by any links, and so may `--loggers`. If it has `..` as a part, or leads
   out of that folder, even by a link, that logger is unreadable, and standard error may say that a read
@@ -73,12 +51,32 @@ There are none.
   so that one may leave the folder by a link and come back by another.
 - A dump with any damage is unreadable as a whole, and has no old verdict. So is one that crashes the
   C module or doesn't fit in memory, and then the details go to standard error.
-- A mistake in a CSV file stops the run before any verdict. That includes a load or a product that's
-  listed twice, an unknown product, a product with no table, a table with no product and a row of
-  nothing but commas or spaces. Empty lines are skipped. A list with no loads is reported after any
-  other mistake in the three files, and before a missing loggers' folder.
-- CSV columns may come in any order. Other columns are ignored whatever their names, but a used one
-  that's there twice is refused. Spaces around a name or a value are ignored too, unless they're
-  outside its quotes.
-- A cell that could hide a row is looked for in the header too, and is reported before the other
-  mistakes in its file. A lone CR counts as a line break, and unused columns count toward a whole row.
+
+### Judging
+- A trip is widened to whole minutes, and a reading at either end of that counts. So an arrival at
+  06:00:01 takes in the reading at 06:01. A trip can't start before 1970.
+- Readings from outside the trip are left out of the new verdict, however near its ends they are. So a
+  silence from 05:31 to 06:29 passes a gap of 30 minutes, if the load left at 06:00.
+- The old verdict averages across all probes, and rounds to a tenth before it compares.
+- A rate between two rows is rounded up to a thousandth. Frozen minutes age like any others.
+- A probe with no readings from the trip is all unknown, even if the trip is shorter than the gap.
+- 85.0 C is a glitch even for a product whose table or range goes that high.
+
+### The report
+- Times are in UTC, and losses are rounded up to a whole minute. But if the allowed loss has part of a
+  minute, it and the loss beside it are exact, as in 2h00.6m.
+- "Shelf life used" is that of the probe that lost the most. It's marked "at least" if any probe has
+  unknown minutes or read warmer than the table goes.
+- Of stretches that tie, the longest is shown, and then the earliest. So if the probe that lost the most
+  was steady, the whole trip is shown, even though a colder probe had a sharp spell.
+- A probe that gave only glitches during the trip "has no readings from the trip", and its glitches
+  are counted in the next sentence. The count has no commas, as in "1200 glitches".
+- Extras are added and compared exactly, and always printed rounded up to a whole minute. So the printed
+  parts may add up to more than the printed total, and a load that shows just the threshold may be
+  under it.
+- "Others" appears only if some spells are shown and some aren't.
+- Only an unknown minute of the trip makes the spell beside it cost "at least". The trip's ends don't.
+- A spell counts even if its extra is nothing, as where the table is flat. A threshold of 0 lists every
+  load that the mean accepted and that has a spell, and none that has no spell.
+- In the list of hidden spells, loads that tie keep their order from the list of loads. "Reached" is the
+  probe's Warmest, which may be a reading that's charged for no minutes.
